@@ -1,0 +1,23 @@
+# Notes
+
+## Open questions
+- **Which seconds does a sample stand for?** The spec only says that one is logged every ten
+  seconds. We take the ten seconds that start at its time, or fewer if the home's next sample comes
+  sooner. Longer gaps aren't filled in: they count as not viewed.
+- **Who gets viewing that no slot covers?** The credits have to add up to the seconds viewed, so it's
+  credited to the channel, with no program.
+- **How much does a revision replace?** We take a schedule to be all of one channel's slots for the
+  run, so a slot that a revision leaves out has been withdrawn. Schedules have no version numbers, and
+  the one applied last wins.
+- **Can a home watch two channels at once?** We assume one receiver for each home. A second channel
+  for the same home and second is refused. A home with two sets needs an id for each.
+
+## Rules that must always hold
+1. For every home and minute, the credits add up to exactly the seconds viewed, in whole seconds.
+2. A minute that straddles a program change is split by the seconds viewed on each side.
+3. A sample is credited only to a program on its own channel.
+4. A revision changes only the minutes that overlap the slots it changed, and reports each one that it
+   changes.
+5. Applying the same schedule twice changes nothing.
+6. No second is counted twice, and a late sample changes only its own home's minutes that it falls in.
+7. A refused sample or schedule, or a failed read, leaves every credit as it was.

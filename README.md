@@ -1,0 +1,2 @@
+# crediter
+Credits a panel's ten-second channel samples to broadcast programs, minute by minute.
