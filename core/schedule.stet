@@ -1,0 +1,70 @@
+// What one channel aired, and when.
+
+import ./terms { Channel, Program, Second }
+
+// The program is on from `start` up to, but not including, `end`.
+pub data Slot { program: Program, start: Second, end: Second }
+
+// All of a channel's slots, in order of time. There may be gaps between them.
+pub type Schedule { pub readonly channel: Channel, pub readonly slots: List<Slot> }
+  claim are_in_order(@slots)
+
+Schedule is Equal
+
+pub type BadSchedule = no_length(Slot) | overlap(Slot, Slot)
+
+BadSchedule is Shown {
+  fn text(self) -> Text {
+    match self {
+      :no_length(slot) => "{describe(slot)} doesn't end after it starts"
+      :overlap(first, second) => "{describe(first)} overlaps {describe(second)}"
+    }
+  }
+}
+
+fn describe(slot: Slot) -> Text { "{slot.program} at {slot.start.moment()}" }
+
+// Takes the slots in any order. Two that overlap are refused, since the seconds that they share
+// could go to either program.
+pub fn Schedule.new(channel: Channel, slots: [Slot]) -> Schedule fails BadSchedule {
+  claim succeeds == are_in_order(slots.sorted_by(slot => slot.start))
+  claim if succeeds {
+    result.channel == channel and is_permutation(result.slots, slots)
+  }
+
+  sorted = slots.sorted_by(slot => slot.start)
+  for at, slot in sorted {
+    invariant are_in_order(sorted[..at])
+
+    if slot.end <= slot.start { fail :no_length(slot) }
+    if at > 0 and slot.start < sorted[at - 1].end { fail :overlap(sorted[at - 1], slot) }
+  }
+
+  Schedule { channel, slots: sorted }
+}
+
+// Returns the program that's on at `start`, or none in a gap, and when that stops being so, which
+// is `end` at the latest.
+pub fn Schedule.on_air(self, start: Int, end: Int) -> (Program?, Int) {
+  require start < end
+  claim start < result.1 <= end
+  claim every second in start..result.1 { @program_at(second) == result.0 }
+
+  next = @slots.partition_point(slot => Int(slot.end) <= start)
+  slot = @slots.get(next) else return (none, end)
+  if start < Int(slot.start) { return (none, min(Int(slot.start), end)) }
+  (slot.program, min(Int(slot.end), end))
+}
+
+pub spec fn Slot.covers(self, second: Int) -> Bool { Int(@start) <= second < Int(@end) }
+
+pub spec fn Schedule.program_at(self, second: Int) -> Program? {
+  @slots.first_where(slot => slot.covers(second))?.program
+}
+
+// Each slot has some length, and is over by the time that any later one starts.
+pub spec fn are_in_order(slots: [Slot]) -> Bool {
+  every i, slot in slots {
+    slot.start < slot.end and every j in 0..i { slots[j].end <= slot.start }
+  }
+}
