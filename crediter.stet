@@ -4,6 +4,7 @@ pub module
 
 import ./core/schedule
 import ./core/terms
+import ./core/viewing
 
 must only panic explicitly
 
@@ -11,7 +12,11 @@ pub type Home = terms.Home
 pub type Channel = terms.Channel
 pub type Program = terms.Program
 pub type Second = terms.Second
+pub type Minute = terms.Minute
 
 pub type Slot = schedule.Slot
 pub type Schedule = schedule.Schedule
 pub type BadSchedule = schedule.BadSchedule
+
+pub type Airing = viewing.Airing
+pub type Viewing = viewing.Viewing

@@ -7,10 +7,12 @@ pub const sample_seconds = 10
 
 pub data Reading { at: Second, channel: Channel }
 
-pub type ReceiverLog { pub readonly readings: List<Reading> = [] }
+pub type ReceiverLog { pub readonly readings: List<Reading> }
   claim every i, reading in @readings {
     every j in 0..i { @readings[j].at < reading.at }
   }
+
+pub fn ReceiverLog.new() -> ReceiverLog { ReceiverLog { readings: [] } }
 
 // Returns the channel of the sample that was logged at exactly this second.
 pub fn ReceiverLog.logged_at(self, at: Second) -> Channel? {

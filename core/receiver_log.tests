@@ -1,5 +1,5 @@
 fn log_of(readings: [(Int, Str)]) -> ReceiverLog {
-  var log = ReceiverLog {}
+  var log = ReceiverLog()
   for (at, channel) in readings {
     log.add(Reading { at: Second(at), channel: Channel(channel) })
   }

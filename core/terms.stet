@@ -8,3 +8,21 @@ pub type Program = distinct Text
 
 // A time in whole seconds since 1970. `Second.of(moment)` rounds a Moment down to one.
 pub type Second = time.UnixSeconds
+
+// A minute of the clock, counted from 1970. The range has every Second's minute and the one after,
+// which a sample may run into.
+pub type Minute = distinct Int where -1_036_120_320 <= it <= 4_223_371_680
+
+pub fn Minute.containing(second: Second) -> Minute {
+  claim result.start() <= Int(second) < result.end()
+
+  Minute(Int(second).floor_div(60))
+}
+
+// The minute's first second, counted from 1970.
+pub fn Minute.start(self) -> Int { Int(self) * 60 }
+
+// The first second of the next minute.
+pub fn Minute.end(self) -> Int { @start() + 60 }
+
+pub fn Minute.moment(self) -> Moment { Moment.from_seconds(@start()) }
