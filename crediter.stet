@@ -2,6 +2,7 @@
 
 pub module
 
+import ./core/ledger
 import ./core/schedule
 import ./core/terms
 import ./core/viewing
@@ -20,3 +21,7 @@ pub type BadSchedule = schedule.BadSchedule
 
 pub type Airing = viewing.Airing
 pub type Viewing = viewing.Viewing
+
+pub type Sample = ledger.Sample
+pub type Conflict = ledger.Conflict
+pub type Ledger = ledger.Ledger

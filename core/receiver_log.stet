@@ -20,12 +20,14 @@ pub fn ReceiverLog.logged_at(self, at: Second) -> Channel? {
     (result == channel) == @readings.has(Reading { at, channel })
   }
 
+  claim (result is none) == every reading in @readings { reading.at != at }
+
   @readings.first_where(reading => reading.at == at)?.channel
 }
 
 // Readings may be added in any order.
 pub fn ReceiverLog.add(edit self, take reading: Reading) {
-  require @logged_at(reading.at) is none
+  proved require every other in @readings { other.at != reading.at }
   claim every other: Reading {
     @readings.has(other) == (other == old reading or (old @readings).has(other))
   }

@@ -1,0 +1,149 @@
+// Holds a run's samples and schedules. Credits are worked out from those when they're asked for, so
+// they can't go stale, and don't depend on the order in which things arrived.
+
+import ./receiver_log { Reading, ReceiverLog, sample_seconds }
+import ./schedule { Schedule }
+import ./terms { Channel, Home, Minute, Second }
+import ./viewing as crediting { Airing, Viewing, credit }
+
+// The home's receiver heard this channel's identifier at this time.
+pub data Sample { home: Home, at: Second, channel: Channel }
+
+// The receiver had already logged another channel for the same second.
+pub data Conflict { sample: Sample, already_logged: Channel }
+
+Conflict is Shown {
+  fn text(self) -> Text {
+    "{@sample.home} logged both {@already_logged} and {@sample.channel} at {@sample.at.moment()}"
+  }
+}
+
+// A sample that runs into the next minute is in both minutes' logs, so that a minute's credits only
+// depend on its own log.
+pub type Ledger { logs: Map<Minute, Map<Home, ReceiverLog>>, schedules: Map<Channel, Schedule> }
+  claim every channel, schedule in @schedules { schedule.channel == channel }
+  claim every home: Home {
+    every minute: Minute {
+      every reading: Reading {
+        is_logged(@logs, home, minute, reading)
+          == (reaches(reading.at, minute)
+            and is_logged(@logs, home, Minute.containing(reading.at), reading))
+      }
+    }
+  }
+
+const empty_log = ReceiverLog.new()
+
+fn log_of(
+  logs: Map<Minute, Map<Home, ReceiverLog>>,
+  home: Home,
+  minute: Minute,
+) -> read ReceiverLog {
+  logs.get(minute)?.get(home) else empty_log
+}
+
+pub fn Ledger.new() -> Ledger {
+  claim every sample: Sample { not result.has_sample(sample) }
+
+  Ledger { logs: Map(), schedules: Map() }
+}
+
+// Adds a sample, and returns the one or two minutes that it falls in, whose credits it may have
+// changed. Samples may come in any order. One that's been recorded before returns no minutes.
+pub fn Ledger.record(edit self, sample: Sample) -> ignorable List<Minute> fails Conflict {
+  claim fails == any other: Channel {
+    other != sample.channel and (old self).has_sample(Sample { ..sample, channel: other })
+  }
+
+  claim if fails or (old self).has_sample(sample) { identical(self, old self) }
+  claim identical(@schedules, old @schedules)
+  claim if succeeds {
+    every other: Sample {
+      @has_sample(other) == (other == sample or (old self).has_sample(other))
+    }
+  }
+
+  claim if succeeds {
+    every minute: Minute {
+      result.has(minute) == (reaches(sample.at, minute) and not (old self).has_sample(sample))
+    }
+  }
+
+  claim if succeeds {
+    every home: Home {
+      every minute: Minute {
+        (home == sample.home and result.has(minute))
+          or identical(log_of(@logs, home, minute), log_of(old @logs, home, minute))
+      }
+    }
+  }
+
+  minute = Minute.containing(sample.at)
+  if log_of(@logs, sample.home, minute).logged_at(sample.at) is some(already_logged) {
+    if already_logged != sample.channel { fail Conflict { sample, already_logged } }
+    return []
+  }
+
+  add_to_log(edit @logs, minute, sample)
+  if Int(sample.at) + sample_seconds <= minute.end() { return [minute] }
+  add_to_log(edit @logs, minute + 1, sample)
+  [minute, minute + 1]
+}
+
+fn add_to_log(edit logs: Map<Minute, Map<Home, ReceiverLog>>, minute: Minute, sample: Sample) {
+  proved require every reading in log_of(logs, sample.home, minute).readings {
+    reading.at != sample.at
+  }
+
+  edit log = logs.get_or_insert(minute, Map()).get_or_insert(sample.home, ReceiverLog.new())
+  log.add(Reading { at: sample.at, channel: sample.channel })
+}
+
+// Returns one home's credits for one minute, which are empty if it wasn't viewing.
+pub fn Ledger.credits(self, home: Home, minute: Minute) -> Viewing {
+  spec log = log_of(@logs, home, minute)
+
+  claim result.home == home and result.minute == minute
+  claim result.adds_up() and 0 <= result.seconds_viewed <= 60
+  claim result.seconds_viewed == crediting.seconds_viewed(log, minute.start(), minute.end())
+  claim every airing: Airing {
+    result.seconds_of(airing)
+      == crediting.seconds_watching(airing, log, @schedules, minute.start(), minute.end())
+  }
+
+  credit(home, minute, log_of(@logs, home, minute), @schedules)
+}
+
+// Returns the minutes in which anyone was viewing, earliest first.
+pub fn Ledger.minutes(self) -> List<Minute> { @logs.keys().sorted() }
+
+// Returns the credits of each home that was viewing in this minute, in order of their ids.
+pub fn Ledger.report(self, minute: Minute) -> List<Viewing> {
+  claim every viewing in result {
+    viewing.adds_up() and viewing == @credits(viewing.home, minute)
+  }
+
+  homes = @logs.get(minute) else return []
+  homes.keys().sorted().map(home => @credits(home, minute))
+}
+
+pub spec fn Ledger.has_sample(self, sample: Sample) -> Bool {
+  is_logged(@logs, sample.home, Minute.containing(sample.at), Reading {
+    at: sample.at,
+    channel: sample.channel,
+  })
+}
+
+spec fn is_logged(
+  logs: Map<Minute, Map<Home, ReceiverLog>>,
+  home: Home,
+  minute: Minute,
+  reading: Reading,
+) -> Bool {
+  log_of(logs, home, minute).readings.has(reading)
+}
+
+// Whether any of the ten seconds from `at` are in the minute.
+pub spec fn reaches(at: Second, minute: Minute) -> Bool {
+  minute.start() - 10 < Int(at) < minute.end()
+}
