@@ -25,3 +25,4 @@ pub type Viewing = viewing.Viewing
 pub type Sample = ledger.Sample
 pub type Conflict = ledger.Conflict
 pub type Ledger = ledger.Ledger
+pub type Correction = ledger.Correction

@@ -1,8 +1,10 @@
 // Holds a run's samples and schedules. Credits are worked out from those when they're asked for, so
 // they can't go stale, and don't depend on the order in which things arrived.
 
+part revisions
+
 import ./receiver_log { Reading, ReceiverLog, sample_seconds }
-import ./schedule { Schedule }
+import ./schedule as scheduling { Schedule, Slot, has_changed_slot, same_programs }
 import ./terms { Channel, Home, Minute, Second }
 import ./viewing as crediting { Airing, Viewing, credit }
 
@@ -101,15 +103,8 @@ fn add_to_log(edit logs: Map<Minute, Map<Home, ReceiverLog>>, minute: Minute, sa
 
 // Returns one home's credits for one minute, which are empty if it wasn't viewing.
 pub fn Ledger.credits(self, home: Home, minute: Minute) -> Viewing {
-  spec log = log_of(@logs, home, minute)
-
-  claim result.home == home and result.minute == minute
-  claim result.adds_up() and 0 <= result.seconds_viewed <= 60
-  claim result.seconds_viewed == crediting.seconds_viewed(log, minute.start(), minute.end())
-  claim every airing: Airing {
-    result.seconds_of(airing)
-      == crediting.seconds_watching(airing, log, @schedules, minute.start(), minute.end())
-  }
+  claim result.home == home and result.minute == minute and @agrees_with(result)
+  claim 0 <= result.seconds_viewed <= 60
 
   credit(home, minute, log_of(@logs, home, minute), @schedules)
 }
@@ -119,12 +114,38 @@ pub fn Ledger.minutes(self) -> List<Minute> { @logs.keys().sorted() }
 
 // Returns the credits of each home that was viewing in this minute, in order of their ids.
 pub fn Ledger.report(self, minute: Minute) -> List<Viewing> {
-  claim every viewing in result {
-    viewing.adds_up() and viewing == @credits(viewing.home, minute)
-  }
+  claim every viewing in result { viewing.minute == minute and @agrees_with(viewing) }
 
   homes = @logs.get(minute) else return []
   homes.keys().sorted().map(home => @credits(home, minute))
+}
+
+// The claims are written in terms of these definitions.
+
+pub spec fn Ledger.seconds_watching(self, home: Home, minute: Minute, airing: Airing) -> Int {
+  crediting.seconds_watching(
+    airing,
+    log_of(@logs, home, minute),
+    @schedules,
+    minute.start(),
+    minute.end(),
+  )
+}
+
+// Whether these are the credits that the ledger's samples and schedules call for.
+pub spec fn Ledger.agrees_with(self, viewing: Viewing) -> Bool {
+  log = log_of(@logs, viewing.home, viewing.minute)
+  viewing.adds_up()
+    and viewing.seconds_viewed
+      == crediting.seconds_viewed(log, viewing.minute.start(), viewing.minute.end())
+    and (every _, seconds in viewing.credits { seconds > 0 })
+    and @has_credits_of(viewing)
+}
+
+pub spec fn Ledger.has_credits_of(self, viewing: Viewing) -> Bool {
+  every airing: Airing {
+    viewing.seconds_of(airing) == @seconds_watching(viewing.home, viewing.minute, airing)
+  }
 }
 
 pub spec fn Ledger.has_sample(self, sample: Sample) -> Bool {

@@ -25,6 +25,10 @@ pub fn ReceiverLog.logged_at(self, at: Second) -> Channel? {
   @readings.first_where(reading => reading.at == at)?.channel
 }
 
+pub fn ReceiverLog.has_heard(self, channel: Channel) -> Bool {
+  @readings.any(reading => reading.channel == channel)
+}
+
 // Readings may be added in any order.
 pub fn ReceiverLog.add(edit self, take reading: Reading) {
   proved require every other in @readings { other.at != reading.at }

@@ -43,6 +43,9 @@ pub fn Schedule.new(channel: Channel, slots: [Slot]) -> Schedule fails BadSchedu
   Schedule { channel, slots: sorted }
 }
 
+// A schedule with no slots, which stands for a channel that hasn't had one yet.
+pub fn Schedule.empty(channel: Channel) -> Schedule { Schedule { channel, slots: [] } }
+
 // Returns the program that's on at `start`, or none in a gap, and when that stops being so, which
 // is `end` at the latest.
 pub fn Schedule.on_air(self, start: Int, end: Int) -> (Program?, Int) {
@@ -56,6 +59,35 @@ pub fn Schedule.on_air(self, start: Int, end: Int) -> (Program?, Int) {
   (slot.program, min(Int(slot.end), end))
 }
 
+// Whether a revision added, removed or altered a slot that overlaps this time.
+pub fn Schedule.differs_during(self, revised: Schedule, start: Int, end: Int) -> Bool {
+  require start < end
+  claim result == has_changed_slot(@slots, revised.slots, start, end)
+
+  before = @slots_during(start, end)
+  after = revised.slots_during(start, end)
+  before.any(slot => not after.has(slot)) or after.any(slot => not before.has(slot))
+}
+
+fn Schedule.slots_during(self, start: Int, end: Int) -> [Slot] {
+  require start < end
+  claim every slot: Slot {
+    result.has(slot) == (@slots.has(slot) and slot.overlaps(start, end))
+  }
+
+  first = @slots.partition_point(slot => Int(slot.end) <= start)
+  @slots[first..@slots.partition_point(slot => Int(slot.start) < end)]
+}
+
+pub spec fn has_changed_slot(before: [Slot], after: [Slot], start: Int, end: Int) -> Bool {
+  (any slot in before { slot.overlaps(start, end) and not after.has(slot) })
+    or any slot in after { slot.overlaps(start, end) and not before.has(slot) }
+}
+
+pub spec fn Slot.overlaps(self, start: Int, end: Int) -> Bool {
+  Int(@start) < end and start < Int(@end)
+}
+
 pub spec fn Slot.covers(self, second: Int) -> Bool { Int(@start) <= second < Int(@end) }
 
 pub spec fn Schedule.program_at(self, second: Int) -> Program? {
@@ -67,4 +99,9 @@ pub spec fn are_in_order(slots: [Slot]) -> Bool {
   every i, slot in slots {
     slot.start < slot.end and every j in 0..i { slots[j].end <= slot.start }
   }
+}
+
+pub proof fn same_programs(before: Schedule, after: Schedule, start: Int, end: Int) {
+  require not has_changed_slot(before.slots, after.slots, start, end)
+  claim every second in start..end { before.program_at(second) == after.program_at(second) }
 }

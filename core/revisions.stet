@@ -1,0 +1,184 @@
+// Applies a schedule to the ledger, and re-credits the minutes that it touched.
+
+part of ledger
+
+// One home's minute, before and after a revision changed its credits.
+pub data Correction { before: Viewing, after: Viewing }
+
+// Replaces all of a channel's slots, and returns a correction for each home and minute whose
+// credits changed, by minute and then by home.
+pub fn Ledger.apply(edit self, schedule: Schedule) -> ignorable List<Correction> {
+  claim @is_revision_of(old self, schedule)
+  claim if (old @schedules).get(schedule.channel) == schedule {
+    result.is_empty() and identical(self, old self)
+  }
+
+  // Only the minutes that overlap a changed slot are affected, and every change is reported.
+  claim every home: Home {
+    every minute: Minute {
+      @credits_alike(old self, home, minute)
+        or ((old self).is_touched(schedule, home, minute) and has_correction(result, home, minute))
+    }
+  }
+
+  claim every correction in result {
+    (old self).agrees_with(correction.before)
+      and @is_corrected_by(correction)
+      and (old self).is_touched(schedule, correction.before.home, correction.before.minute)
+  }
+
+  if @schedules.get(schedule.channel) == schedule { return [] }
+
+  spec unrevised = self
+  touched = @touched_by(schedule)
+  earlier = touched.map(((minute, home)) => @credits(home, minute))
+  @schedules[schedule.channel] = schedule
+  proof untouched_minutes_stay(unrevised, self, schedule)
+  prove every i, before in earlier {
+    touched[i] == (before.minute, before.home) and unrevised.agrees_with(before)
+  }
+
+  @corrections_to(earlier)
+}
+
+// Returns the homes that heard this channel in a minute whose slots the schedule would change.
+fn Ledger.touched_by(self, revised: Schedule) -> List<(Minute, Home)> {
+  claim every home: Home {
+    every minute: Minute {
+      result.has((minute, home)) == @is_touched(revised, home, minute)
+    }
+  }
+
+  current = @schedules.get(revised.channel) else Schedule.empty(revised.channel)
+  var touched = List<(Minute, Home)>()
+  for minute, homes in @logs {
+    invariant every home: Home {
+      every done: Minute {
+        touched.has((done, home)) == (not _rest.has(done) and @is_touched(revised, home, done))
+      }
+    }
+
+    if current.differs_during(revised, minute.start(), minute.end()) {
+      touched += heard_in(minute, homes, revised.channel)
+    }
+  }
+
+  touched.sort()
+  touched
+}
+
+fn heard_in(
+  minute: Minute,
+  logs: Map<Home, ReceiverLog>,
+  channel: Channel,
+) -> List<(Minute, Home)> {
+  claim every home: Home {
+    every other: Minute {
+      result.has((other, home))
+        == (other == minute and logs.get(home) is some(log) and log.has_heard(channel))
+    }
+  }
+
+  logs.keys().filter(home => logs[home].has_heard(channel)).map(home => (minute, home))
+}
+
+// Credits these minutes again, and returns those that come out differently.
+fn Ledger.corrections_to(self, take earlier: List<Viewing>) -> List<Correction> {
+  claim every correction in result {
+    @is_corrected_by(correction)
+      and any before in old earlier { identical(before, correction.before) }
+  }
+
+  claim every before in old earlier {
+    @has_credits_of(before) or has_correction(result, before.home, before.minute)
+  }
+
+  var corrections = List<Correction>()
+  for at, before in take earlier {
+    invariant every done in (old earlier)[..at] {
+      @has_credits_of(done) or has_correction(corrections, done.home, done.minute)
+    }
+
+    after = @credits(before.home, before.minute)
+    if after != before { corrections.push(Correction { before, after }) }
+  }
+
+  corrections
+}
+
+// The claims are written in terms of these definitions.
+
+pub spec fn Ledger.credits_alike(self, other: Ledger, home: Home, minute: Minute) -> Bool {
+  every airing: Airing {
+    @seconds_watching(home, minute, airing) == other.seconds_watching(home, minute, airing)
+  }
+}
+
+// Whether this is the other ledger, with one channel's schedule replaced.
+pub spec fn Ledger.is_revision_of(self, other: Ledger, schedule: Schedule) -> Bool {
+  identical(@logs, other.logs) and every channel: Channel {
+    @schedules.get(channel)
+      == if channel == schedule.channel { some(schedule) } else { other.schedules.get(channel) }
+  }
+}
+
+// Whether the home heard the schedule's channel in this minute, and a slot there would change.
+pub spec fn Ledger.is_touched(self, revised: Schedule, home: Home, minute: Minute) -> Bool {
+  log_of(@logs, home, minute).has_heard(revised.channel)
+    and has_changed_slot(@slots_of(revised.channel), revised.slots, minute.start(), minute.end())
+}
+
+// Whether the correction is a real change, to this ledger's credits for the same home and minute.
+pub spec fn Ledger.is_corrected_by(self, correction: Correction) -> Bool {
+  Correction { before, after } = correction
+  before.home == after.home
+    and before.minute == after.minute
+    and before != after
+    and @agrees_with(after)
+}
+
+pub spec fn has_correction(corrections: [Correction], home: Home, minute: Minute) -> Bool {
+  any correction in corrections {
+    correction.before.home == home and correction.before.minute == minute
+  }
+}
+
+pub spec fn Ledger.slots_of(self, channel: Channel) -> [Slot] {
+  if @schedules.get(channel) is some(schedule) { schedule.slots } else { [] }
+}
+
+proof fn untouched_minutes_stay(unrevised: Ledger, revised: Ledger, schedule: Schedule) {
+  require revised.is_revision_of(unrevised, schedule)
+  claim every home: Home {
+    every minute: Minute {
+      unrevised.is_touched(schedule, home, minute) or revised.credits_alike(unrevised, home, minute)
+    }
+  } by {
+    untouched_minute_stays(unrevised, revised, schedule, home, minute)
+  }
+}
+
+proof fn untouched_minute_stays(
+  unrevised: Ledger,
+  revised: Ledger,
+  schedule: Schedule,
+  home: Home,
+  minute: Minute,
+) {
+  require revised.is_revision_of(unrevised, schedule)
+  claim unrevised.is_touched(schedule, home, minute)
+    or revised.credits_alike(unrevised, home, minute)
+
+  if not unrevised.is_touched(schedule, home, minute) {
+    log = log_of(revised.logs, home, minute)
+    if unrevised.schedules.get(schedule.channel) is some(current)
+        and log.has_heard(schedule.channel) {
+      same_programs(current, schedule, minute.start(), minute.end())
+    }
+
+    prove every second in minute.start()..minute.end() {
+      crediting.watched_at(log, revised.schedules, second)
+        == crediting.watched_at(log, unrevised.schedules, second)
+    }
+  }
+}
