@@ -106,15 +106,32 @@ pub fn Ledger.credits(self, home: Home, minute: Minute) -> Viewing {
   claim result.home == home and result.minute == minute and @agrees_with(result)
   claim 0 <= result.seconds_viewed <= 60
 
+  // No channel is credited unless this home heard it, and no program unless that channel aired it.
+  claim every airing, _ in result.credits { @could_have_watched(home, minute, airing) } by {
+    credit_has_a_source(self, home, minute, airing)
+  }
+
   credit(home, minute, log_of(@logs, home, minute), @schedules)
 }
 
 // Returns the minutes in which anyone was viewing, earliest first.
-pub fn Ledger.minutes(self) -> List<Minute> { @logs.keys().sorted() }
+pub fn Ledger.minutes(self) -> List<Minute> {
+  claim every home: Home {
+    every minute: Minute {
+      log_of(@logs, home, minute).readings.is_empty() or result.has(minute)
+    }
+  }
+
+  @logs.keys().sorted()
+}
 
 // Returns the credits of each home that was viewing in this minute, in order of their ids.
 pub fn Ledger.report(self, minute: Minute) -> List<Viewing> {
   claim every viewing in result { viewing.minute == minute and @agrees_with(viewing) }
+  claim every home: Home {
+    log_of(@logs, home, minute).readings.is_empty()
+      or any viewing in result { viewing.home == home }
+  }
 
   homes = @logs.get(minute) else return []
   homes.keys().sorted().map(home => @credits(home, minute))
@@ -148,6 +165,18 @@ pub spec fn Ledger.has_credits_of(self, viewing: Viewing) -> Bool {
   }
 }
 
+pub spec fn Ledger.could_have_watched(self, home: Home, minute: Minute, airing: Airing) -> Bool {
+  was_heard = any at: Second {
+    reaches(at, minute) and @has_sample(Sample { home, at, channel: airing.channel })
+  }
+
+  was_aired = airing.program is none or any slot in @slots_of(airing.channel) {
+    airing.program == slot.program and slot.overlaps(minute.start(), minute.end())
+  }
+
+  was_heard and was_aired
+}
+
 pub spec fn Ledger.has_sample(self, sample: Sample) -> Bool {
   is_logged(@logs, sample.home, Minute.containing(sample.at), Reading {
     at: sample.at,
@@ -167,4 +196,21 @@ spec fn is_logged(
 // Whether any of the ten seconds from `at` are in the minute.
 pub spec fn reaches(at: Second, minute: Minute) -> Bool {
   minute.start() - 10 < Int(at) < minute.end()
+}
+
+proof fn credit_has_a_source(ledger: Ledger, home: Home, minute: Minute, airing: Airing) {
+  claim ledger.seconds_watching(home, minute, airing) == 0
+    or ledger.could_have_watched(home, minute, airing)
+
+  log = log_of(ledger.logs, home, minute)
+  seconds = range_list(minute.start(), minute.end())
+  if seconds.first_where(second => crediting.watched_at(log, ledger.schedules, second) == airing)
+      is some(second) {
+    prove minute.start() <= second < minute.end() and log.channel_at(second) == airing.channel
+    if log.readings.first_where(reading => reading.channel == airing.channel) is some(reading) {
+      prove is_logged(ledger.logs, home, minute, reading)
+      prove reaches(reading.at, minute)
+        and ledger.has_sample(Sample { home, at: reading.at, channel: airing.channel })
+    }
+  }
 }
