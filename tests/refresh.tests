@@ -1,0 +1,120 @@
+// Reads schedules through the fake that the package ships, as a user's tests would.
+
+import crediter {
+  Airing, Ledger, Program, RefreshError, Sample, ScheduleSource, Second, Slot, refresh,
+}
+import net { Host }
+import tasks
+
+with crediter
+
+const host: Host = "schedules.example"
+
+// The news is followed by a quiz.
+fn news_until(end: Int) -> List<Slot> {
+  [
+    Slot { program: "News", start: 0, end: Second(end) },
+    Slot { program: "Quiz", start: Second(end), end: 600 },
+  ]
+}
+
+fn watching_for_a_minute() -> Ledger {
+  var ledger = Ledger()
+  for at in 0..60 by 10 {
+    ledger.record(Sample { home: "ann", at: Second(at), channel: "one" })
+  }
+
+  ledger
+}
+
+fn seconds_of_news(ledger: Ledger) -> Int {
+  ledger.credits("ann", 0).seconds_of(Airing { channel: "one", program: Program("News") })
+}
+
+test "a schedule that's revised partway through a run re-credits the minute" {
+  var ledger = watching_for_a_minute()
+  ScheduleSource.publish(host, "one", news_until(20))
+  refresh(edit ledger, host, "one")
+  expect seconds_of_news(ledger) == 20
+
+  ScheduleSource.publish(host, "one", news_until(45))
+  expect refresh(edit ledger, host, "one").size == 1
+  expect seconds_of_news(ledger) == 45
+  expect refresh(edit ledger, host, "one").is_empty()
+}
+
+test "revisions can be lined up before the run starts, in any order" {
+  ScheduleSource.publish_after(3, host, "one", news_until(50))
+  ScheduleSource.publish_after(2, host, "one", news_until(45))
+  ScheduleSource.publish(host, "one", news_until(20))
+
+  var ledger = watching_for_a_minute(), seen = List<Int>()
+  for _ in 0..5 {
+    refresh(edit ledger, host, "one")
+    seen.push(seconds_of_news(ledger))
+  }
+
+  expect seen == [20, 20, 45, 50, 50]
+}
+
+test "a channel is only known to the host that has published it" {
+  var ledger = Ledger()
+  ScheduleSource.publish(host, "one", news_until(20))
+  ScheduleSource.publish_after(1, host, "two", news_until(20))
+  expect refresh(edit ledger, "other.example", "one") fails RefreshError {
+    problem: :unknown_channel,
+    ..,
+  }
+
+  expect refresh(edit ledger, host, "two") fails RefreshError { problem: :unknown_channel, .. }
+  expect refresh(edit ledger, host, "two") succeeds
+}
+
+test "a failed read says why, and leaves the credits as they were" {
+  var ledger = watching_for_a_minute()
+  ScheduleSource.publish(host, "one", news_until(20))
+  refresh(edit ledger, host, "one")
+
+  (answer, reason): (ScheduleSource.read, Str) = each(
+    (:unknown_channel, "the host doesn't have that channel"),
+    (:failed("status 503"), "status 503"),
+    (:timed_out, "no complete answer came"),
+    (:malformed, "no complete answer came"),
+    (:cut_short(:found([])), "no complete answer came"),
+    (:found(news_until(600)), "Quiz at 1970-01-01T00:10:00.000Z doesn't end after it starts"),
+  )
+
+  ScheduleSource.read.answer_next(answer)
+  var message = ""
+  _ = refresh(edit ledger, host, "one") catch e { message = "{e}" }
+  expect message == "can't refresh the schedule of one: {reason}"
+  expect seconds_of_news(ledger) == 20
+}
+
+// Returns the seconds of news after each refresh.
+fn poll() -> List<Int> {
+  var ledger = watching_for_a_minute(), seen = List<Int>()
+  for _ in 0..4 {
+    _ = refresh(edit ledger, host, "one") catch RefreshError { problem: :no_answer, .. } {}
+    seen.push(seconds_of_news(ledger))
+    _ = tasks.sleep(1s)
+  }
+
+  seen
+}
+
+test "runs that poll while another task revises see whole schedules, and never go back" {
+  ScheduleSource.publish(host, "one", news_until(20))
+  runs = simulate(() => tasks.map([0, 1, 2], task => {
+    if task > 0 { return poll() }
+    for end in [45, 50] {
+      _ = tasks.sleep(1s)
+      ScheduleSource.publish(host, "one", news_until(end))
+    }
+
+    []
+  }))
+
+  expect runs.all(seen => seen.is_sorted() and seen.all(seconds => seconds is 0 | 20 | 45 | 50))
+  expect poll() == [50, 50, 50, 50]
+}
