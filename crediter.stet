@@ -2,9 +2,11 @@
 
 pub module
 
+import csv
 import net { Host }
 import ./core/ledger as ledgers
 import ./core/schedule as schedules
+import ./core/schedule_csv
 import ./core/terms
 import ./core/viewing
 
@@ -84,4 +86,9 @@ pub fn refresh(edit ledger: Ledger, host: Host, channel: Channel) -> ignorable L
   }
 
   ledger.apply(schedule)
+}
+
+// Reads slots from CSV with the columns program, start and end, whose times are in RFC 3339.
+pub fn parse_slots(text: Str) -> List<Slot> fails csv.ParseError | csv.RecordError {
+  schedule_csv.parse_slots(text)
 }
