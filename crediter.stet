@@ -32,63 +32,47 @@ pub type Correction = ledgers.Correction
 
 // Where schedules come from. The program provides this, in whatever protocol its host speaks.
 pub port ScheduleSource {
-  // Returns all of the channel's slots as the host now has them, in any order.
+  // Returns the channel's whole schedule, as the host now has it.
   read(host: Host, channel: Channel) dials host within 60s
-    -> found(List<Slot>) | unknown_channel | failed(Text)
+    -> found(Schedule) | unknown_channel | failed(Text)
 }
 
 // `failed` has the provider's reason. `no_answer` means that the read timed out, was canceled or
 // broke.
-pub type ReadProblem = unknown_channel | failed(Text) | no_answer | bad_schedule(BadSchedule)
+pub type ReadError = unknown_channel | failed(Text) | no_answer
 
-pub data RefreshError { channel: Channel, problem: ReadProblem }
-
-RefreshError is Shown {
+ReadError is Shown {
   fn text(self) -> Text {
-    reason = match @problem {
-      :unknown_channel => "the host doesn't have that channel"
-      :failed(why) => why
-      :no_answer => "no complete answer came"
-      :bad_schedule(bad) => "{bad}"
+    match self {
+      :unknown_channel => "the schedule host doesn't have that channel"
+      :failed(reason) => "can't read the schedule: {reason}"
+      :no_answer => "no complete answer came from the schedule host"
     }
-
-    "can't refresh the schedule of {@channel}: {reason}"
   }
 }
 
-// Reads a channel's schedule from the host, and applies it as `Ledger.apply` does.
-pub fn refresh(edit ledger: Ledger, host: Host, channel: Channel) -> ignorable List<Correction>
-    fails RefreshError uses ScheduleSource.read {
-  claim before ScheduleSource.read(asked_host, asked_channel) {
-    identical(asked_host, host) and asked_channel == channel
+// Applies what a read returned, as in `refresh(edit ledger, ScheduleSource.read(host, channel))`.
+// The caller makes the read, because a package that dialed a host itself would have to be trusted.
+pub fn refresh(edit ledger: Ledger, answer: ScheduleSource.read) -> ignorable List<Correction>
+    fails ReadError {
+  claim if answer is :found(schedule) {
+    succeeds and ledger.is_revision_of(old ledger, schedule)
+  } else {
+    fails and identical(ledger, old ledger)
   }
 
-  claim ScheduleSource.read.calls.size == 1
-  claim if fails { identical(ledger, old ledger) }
-  claim if succeeds {
-    last ScheduleSource.read returned :found(slots)
-      and is_permutation(ledger.slots_of(channel), slots)
-  }
-
-  slots = match ScheduleSource.read(host, channel) {
-    :found(found) => found
-    :unknown_channel => fail RefreshError { channel, problem: :unknown_channel }
-    :failed(why) => fail RefreshError { channel, problem: :failed(why) }
+  match answer {
+    :found(schedule) => ledger.apply(schedule)
+    :unknown_channel => fail :unknown_channel
+    :failed(reason) => fail :failed(reason)
     // An answer that was cut short may lack slots, and applying it would withdraw them.
-    :timed_out | :canceled | :malformed | :cut_short(_) => fail RefreshError {
-      channel,
-      problem: :no_answer,
-    }
+    :timed_out | :canceled | :malformed | :cut_short(_) => fail :no_answer
   }
-
-  schedule = Schedule(channel, slots) catch bad {
-    fail RefreshError { channel, problem: :bad_schedule(bad) }
-  }
-
-  ledger.apply(schedule)
 }
 
-// Reads slots from CSV with the columns program, start and end, whose times are in RFC 3339.
-pub fn parse_slots(text: Str) -> List<Slot> fails csv.ParseError | csv.RecordError {
-  schedule_csv.parse_slots(text)
+// Reads a channel's schedule from CSV with the columns program, start and end, and any others.
+// Times are in RFC 3339, such as 2027-01-07T20:00:00+01:00.
+pub fn parse_schedule(channel: Channel, text: Str) -> Schedule
+    fails csv.ParseError | csv.RecordError | BadSchedule {
+  Schedule(channel, schedule_csv.parse_slots(text))
 }

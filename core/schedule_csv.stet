@@ -13,8 +13,6 @@ type WholeSecond = Timestamp where it.to_parts().1 == 0, "must be a whole second
 data Row { program: Name, start: WholeSecond, end: WholeSecond }
 Row is csv.Csv
 
-// The header has to name the columns program, start and end, and any others are ignored. Times are
-// in RFC 3339, such as 2027-01-07T20:00:00+01:00.
 pub fn parse_slots(text: Str) -> List<Slot> fails csv.ParseError | csv.RecordError {
   csv.decode<Row>(text, ',').map(row => Slot {
     program: Program(row.program),

@@ -24,7 +24,7 @@ type CannedSource { listing: Text }
 CannedSource is ScheduleSource {
   fn read(self, _host: Host, channel: Channel) -> ScheduleSource.read {
     if channel != "north" { return :unknown_channel }
-    :found(crediter.parse_slots(@listing) catch e { return :failed("{e}") })
+    :found(crediter.parse_schedule(channel, @listing) catch e { return :failed("{e}") })
   }
 }
 
@@ -46,7 +46,7 @@ fn describe(viewing: Viewing) -> Text {
 fn main() {
   var ledger = Ledger()
   with ScheduleSource = CannedSource { listing: as_planned } {
-    crediter.refresh(edit ledger, host, "north")
+    crediter.refresh(edit ledger, ScheduleSource.read(host, "north"))
   }
 
   watch(edit ledger, "ames", "north", "20:29:00", 24)
@@ -59,7 +59,7 @@ fn main() {
   }
 
   corrections = with ScheduleSource = CannedSource { listing: as_aired } {
-    crediter.refresh(edit ledger, host, "north")
+    crediter.refresh(edit ledger, ScheduleSource.read(host, "north"))
   }
 
   Console.print("Re-credited after the news overran")

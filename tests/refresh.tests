@@ -1,7 +1,7 @@
 // Reads schedules through the fake that the package ships, as a user's tests would.
 
 import crediter {
-  Airing, Ledger, Program, RefreshError, Sample, ScheduleSource, Second, Slot, refresh,
+  Airing, Channel, Ledger, Program, Sample, Schedule, ScheduleSource, Second, Slot, refresh,
 }
 import net { Host }
 import tasks
@@ -11,11 +11,11 @@ with crediter
 const host: Host = "schedules.example"
 
 // The news is followed by a quiz.
-fn news_until(end: Int) -> List<Slot> {
-  [
+fn news_until(end: Int, channel: Channel = "one") -> Schedule {
+  Schedule(channel, [
     Slot { program: "News", start: 0, end: Second(end) },
     Slot { program: "Quiz", start: Second(end), end: 600 },
-  ]
+  ])
 }
 
 fn watching_for_a_minute() -> Ledger {
@@ -33,24 +33,24 @@ fn seconds_of_news(ledger: Ledger) -> Int {
 
 test "a schedule that's revised partway through a run re-credits the minute" {
   var ledger = watching_for_a_minute()
-  ScheduleSource.publish(host, "one", news_until(20))
-  refresh(edit ledger, host, "one")
+  ScheduleSource.publish(host, news_until(20))
+  refresh(edit ledger, ScheduleSource.read(host, "one"))
   expect seconds_of_news(ledger) == 20
 
-  ScheduleSource.publish(host, "one", news_until(45))
-  expect refresh(edit ledger, host, "one").size == 1
+  ScheduleSource.publish(host, news_until(45))
+  expect refresh(edit ledger, ScheduleSource.read(host, "one")).size == 1
   expect seconds_of_news(ledger) == 45
-  expect refresh(edit ledger, host, "one").is_empty()
+  expect refresh(edit ledger, ScheduleSource.read(host, "one")).is_empty()
 }
 
 test "revisions can be lined up before the run starts, in any order" {
-  ScheduleSource.publish_after(3, host, "one", news_until(50))
-  ScheduleSource.publish_after(2, host, "one", news_until(45))
-  ScheduleSource.publish(host, "one", news_until(20))
+  ScheduleSource.publish_after(3, host, news_until(50))
+  ScheduleSource.publish_after(2, host, news_until(45))
+  ScheduleSource.publish(host, news_until(20))
 
   var ledger = watching_for_a_minute(), seen = List<Int>()
   for _ in 0..5 {
-    refresh(edit ledger, host, "one")
+    refresh(edit ledger, ScheduleSource.read(host, "one"))
     seen.push(seconds_of_news(ledger))
   }
 
@@ -59,43 +59,46 @@ test "revisions can be lined up before the run starts, in any order" {
 
 test "a channel is only known to the host that has published it" {
   var ledger = Ledger()
-  ScheduleSource.publish(host, "one", news_until(20))
-  ScheduleSource.publish_after(1, host, "two", news_until(20))
-  expect refresh(edit ledger, "other.example", "one") fails RefreshError {
-    problem: :unknown_channel,
-    ..,
-  }
+  ScheduleSource.publish(host, news_until(20))
+  ScheduleSource.publish_after(1, host, news_until(20, "two"))
+  expect refresh(edit ledger, ScheduleSource.read("other.example", "one")) fails :unknown_channel
 
-  expect refresh(edit ledger, host, "two") fails RefreshError { problem: :unknown_channel, .. }
-  expect refresh(edit ledger, host, "two") succeeds
+  expect refresh(edit ledger, ScheduleSource.read(host, "two")) fails :unknown_channel
+  expect refresh(edit ledger, ScheduleSource.read(host, "two")) succeeds
 }
 
 test "a failed read says why, and leaves the credits as they were" {
   var ledger = watching_for_a_minute()
-  ScheduleSource.publish(host, "one", news_until(20))
-  refresh(edit ledger, host, "one")
+  ScheduleSource.publish(host, news_until(20))
+  refresh(edit ledger, ScheduleSource.read(host, "one"))
 
   (answer, reason): (ScheduleSource.read, Str) = each(
-    (:unknown_channel, "the host doesn't have that channel"),
-    (:failed("status 503"), "status 503"),
-    (:timed_out, "no complete answer came"),
-    (:malformed, "no complete answer came"),
-    (:cut_short(:found([])), "no complete answer came"),
-    (:found(news_until(600)), "Quiz at 1970-01-01T00:10:00.000Z doesn't end after it starts"),
+    (:unknown_channel, "the schedule host doesn't have that channel"),
+    (:failed("status 503"), "can't read the schedule: status 503"),
+    (:timed_out, "no complete answer came from the schedule host"),
+    (:malformed, "no complete answer came from the schedule host"),
+    (:cut_short(:found(news_until(45))), "no complete answer came from the schedule host"),
   )
 
   ScheduleSource.read.answer_next(answer)
   var message = ""
-  _ = refresh(edit ledger, host, "one") catch e { message = "{e}" }
-  expect message == "can't refresh the schedule of one: {reason}"
+  _ = refresh(edit ledger, ScheduleSource.read(host, "one")) catch e { message = "{e}" }
+  expect message == reason
   expect seconds_of_news(ledger) == 20
+}
+
+test "a bad schedule in CSV is refused before it can be applied" {
+  text = "program,start,end\nQuiz,1970-01-01T00:10:00Z,1970-01-01T00:10:00Z\n"
+  var message = ""
+  _ = crediter.parse_schedule("one", text) catch e { message = "{e}" }
+  expect message == "Quiz at 1970-01-01T00:10:00.000Z doesn't end after it starts"
 }
 
 // Returns the seconds of news after each refresh.
 fn poll() -> List<Int> {
   var ledger = watching_for_a_minute(), seen = List<Int>()
   for _ in 0..4 {
-    _ = refresh(edit ledger, host, "one") catch RefreshError { problem: :no_answer, .. } {}
+    _ = refresh(edit ledger, ScheduleSource.read(host, "one")) catch :no_answer {}
     seen.push(seconds_of_news(ledger))
     _ = tasks.sleep(1s)
   }
@@ -104,12 +107,12 @@ fn poll() -> List<Int> {
 }
 
 test "runs that poll while another task revises see whole schedules, and never go back" {
-  ScheduleSource.publish(host, "one", news_until(20))
+  ScheduleSource.publish(host, news_until(20))
   runs = simulate(() => tasks.map([0, 1, 2], task => {
     if task > 0 { return poll() }
     for end in [45, 50] {
       _ = tasks.sleep(1s)
-      ScheduleSource.publish(host, "one", news_until(end))
+      ScheduleSource.publish(host, news_until(end))
     }
 
     []
