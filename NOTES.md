@@ -21,3 +21,15 @@
 5. Applying the same schedule twice changes nothing.
 6. No second is counted twice, and a late sample changes only its own home's minutes that it falls in.
 7. A refused sample or schedule, or a failed read, leaves every credit as it was.
+
+## Other rules
+- Ids and program names are compared exactly, with their case and spaces.
+- A program is known by its channel and name. Two slots of the same name share one credit in a minute,
+  so cutting a slot in two corrects nothing.
+- A slot has the second that it starts at, and not the one that it ends at.
+- A channel's first schedule counts as a revision of the samples that were already recorded.
+- Minutes are listed earliest first, homes in order of their ids, and a minute's credits in the order
+  that they were watched.
+- A schedule read may take 60 seconds. An answer that was cut short isn't applied.
+- CSV with only a header is a schedule with no slots. Text without the header is refused, and so is a
+  blank program name.
