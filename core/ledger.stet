@@ -4,7 +4,7 @@
 part revisions
 
 import ./receiver_log { Reading, ReceiverLog, sample_seconds }
-import ./schedule as scheduling { Schedule, Slot, has_changed_slot, same_programs }
+import ./schedule as scheduling { Schedule, Slot, has_changed_slot }
 import ./terms { Channel, Home, Minute, Second }
 import ./viewing as crediting { Airing, Viewing, credit }
 
@@ -198,6 +198,7 @@ pub spec fn reaches(at: Second, minute: Minute) -> Bool {
   minute.start() - 10 < Int(at) < minute.end()
 }
 
+// A credit has at least one second, which leads to its sample and its slot.
 proof fn credit_has_a_source(ledger: Ledger, home: Home, minute: Minute, airing: Airing) {
   claim ledger.seconds_watching(home, minute, airing) == 0
     or ledger.could_have_watched(home, minute, airing)

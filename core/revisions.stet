@@ -147,6 +147,7 @@ pub spec fn Ledger.slots_of(self, channel: Channel) -> [Slot] {
   if @schedules.get(channel) is some(schedule) { schedule.slots } else { [] }
 }
 
+// In a minute that a revision doesn't touch, each second goes to the same program as before.
 proof fn untouched_minutes_stay(unrevised: Ledger, revised: Ledger, schedule: Schedule) {
   require revised.is_revision_of(unrevised, schedule)
   claim every home: Home {
@@ -171,10 +172,6 @@ proof fn untouched_minute_stays(
 
   if not unrevised.is_touched(schedule, home, minute) {
     log = log_of(revised.logs, home, minute)
-    if unrevised.schedules.get(schedule.channel) is some(current)
-        and log.has_heard(schedule.channel) {
-      same_programs(current, schedule, minute.start(), minute.end())
-    }
 
     prove every second in minute.start()..minute.end() {
       crediting.watched_at(log, revised.schedules, second)

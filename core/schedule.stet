@@ -100,8 +100,3 @@ pub spec fn are_in_order(slots: [Slot]) -> Bool {
     slot.start < slot.end and every j in 0..i { slots[j].end <= slot.start }
   }
 }
-
-pub proof fn same_programs(before: Schedule, after: Schedule, start: Int, end: Int) {
-  require not has_changed_slot(before.slots, after.slots, start, end)
-  claim every second in start..end { before.program_at(second) == after.program_at(second) }
-}

@@ -35,11 +35,10 @@ pub fn credit(
   var credits = Map<Airing, Int>(), viewed = 0, second = minute.start()
   while second < minute.end() {
     decreases minute.end() - second
-    invariant minute.start() <= second <= minute.end()
-    invariant 0 <= viewed <= second - minute.start()
+
+    // The total and the credits are both right for the part of the minute that's done.
     invariant viewed == seconds_viewed(log, minute.start(), second)
     invariant maps.sum(credits, seconds => seconds) == viewed
-    invariant every _, seconds in credits { 0 < seconds <= viewed }
     invariant every airing: Airing {
       (credits.get(airing) else 0)
         == seconds_watching(airing, log, schedules, minute.start(), second)
