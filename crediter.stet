@@ -74,5 +74,15 @@ pub fn refresh(edit ledger: Ledger, answer: ScheduleSource.read) -> ignorable Li
 // Times are in RFC 3339, such as 2027-01-07T20:00:00+01:00.
 pub fn parse_schedule(channel: Channel, text: Str) -> Schedule
     fails csv.ParseError | csv.RecordError | BadSchedule {
+  // The schedule is this channel's, and has the rows that were read, no more and no fewer.
+  claim if schedule_csv.parse_slots(text) returns slots {
+    succeeds == (Schedule(channel, slots) succeeds)
+      and if succeeds {
+        result.channel == channel and is_permutation(result.slots, slots)
+      }
+  } else {
+    fails
+  }
+
   Schedule(channel, schedule_csv.parse_slots(text))
 }

@@ -28,3 +28,25 @@ test "a bad cell is refused, with its line and column" {
     and e.line == 2
     and e.column == column
 }
+
+// Skipping one would withdraw its slot.
+test "a broken row refuses the whole text, even after a good one" {
+  good = "program,start,end\nNews,1970-01-01T00:00:00Z,1970-01-01T00:01:00Z\n"
+  expect parse_slots(good).size == 1
+
+  broken = each(
+    "Quiz,1970-01-01T00:01:00Z",
+    "Quiz,1970-01-01T00:01:00Z,1970-01-01T00:0",
+    "\"Quiz,1970-01-01T00:01:00Z,1970-01-01T00:02:00Z",
+    "Quiz,1970-01-01T00:01:00.001Z,1970-01-01T00:02:00Z",
+    "Quiz,1970-02-30T00:00:00Z,1970-03-30T00:00:00Z",
+    "Quiz,1970-01-01T00:01:00Z,9999-12-31T23:59:59-01:00",
+  )
+
+  expect parse_slots("{good}{broken}") fails _
+}
+
+test "a spreadsheet's byte order mark, line endings and blank rows are accepted" {
+  text = "\u{feff}program,start,end\r\n,,\r\nNews,1970-01-01T00:00:00Z,1970-01-01T00:01:00Z\r\n"
+  expect parse_slots(text) == [Slot { program: "News", start: 0, end: 60 }]
+}

@@ -87,13 +87,6 @@ test "a failed read says why, and leaves the credits as they were" {
   expect seconds_of_news(ledger) == 20
 }
 
-test "a bad schedule in CSV is refused before it can be applied" {
-  text = "program,start,end\nQuiz,1970-01-01T00:10:00Z,1970-01-01T00:10:00Z\n"
-  var message = ""
-  _ = crediter.parse_schedule("one", text) catch e { message = "{e}" }
-  expect message == "Quiz at 1970-01-01T00:10:00.000Z doesn't end after it starts"
-}
-
 // Returns the seconds of news after each refresh.
 fn poll() -> List<Int> {
   var ledger = watching_for_a_minute(), seen = List<Int>()

@@ -1,0 +1,50 @@
+// Reads schedules from CSV, as a user's provider would.
+
+import crediter { Airing, Channel, Ledger, Program, Sample, Schedule, Second, Slot, parse_schedule }
+
+fn all_minute(program: Str) -> Text {
+  "program,start,end\n{program},1970-01-01T00:00:00Z,1970-01-01T00:01:00Z\n"
+}
+
+test "each channel's samples go to the programs in its own CSV" {
+  var ledger = Ledger()
+  ledger.apply(parse_schedule("north", all_minute("News")))
+  ledger.apply(parse_schedule("south", all_minute("Sport")))
+  ledger.record(Sample { home: "ann", at: 0, channel: "north" })
+  ledger.record(Sample { home: "ann", at: 10, channel: "south" })
+  expect ledger.credits("ann", 0).credits.into_list() == [
+    (Airing { channel: "north", program: Program("News") }, 10),
+    (Airing { channel: "south", program: Program("Sport") }, 10),
+  ]
+}
+
+test "a bad schedule in CSV is refused before it can be applied" {
+  text = "program,start,end\nQuiz,1970-01-01T00:10:00Z,1970-01-01T00:10:00Z\n"
+  var message = ""
+  _ = parse_schedule("one", text) catch e { message = "{e}" }
+  expect message == "Quiz at 1970-01-01T00:10:00.000Z doesn't end after it starts"
+}
+
+// Any text can go in the name, between two letters that keep it from being blank.
+data Row { name: Text, gap: u16, extra_length: u16 }
+type Rows = List<Row> where it.size <= 50
+type Start = Int where -60_000_000_000 <= it <= 250_000_000_000
+
+test "any schedule reads back as it was written" (channel: Channel, first: Start, rows: Rows) {
+  var slots = List<Slot>(), lines = List<Text>(), end = Second(first)
+  for row in rows {
+    start = Second(Int(end) + row.gap)
+    end = Second(Int(start) + 1 + row.extra_length)
+    program = "a{row.name}z"
+    slots.push(Slot { program: Program(program), start, end })
+    lines.push("\"{program.replace("\"", "\"\"")}\",{start.moment()},{end.moment()}\n")
+  }
+
+  schedule = parse_schedule(channel, "program,start,end\n{lines.reversed().join("")}")
+  expect schedule.channel == channel and schedule.slots == slots
+}
+
+test "a program's name keeps its case and its spaces" {
+  name = each("News", "NEWS", " news ")
+  expect parse_schedule("one", all_minute(name)).slots[0].program == Program(name)
+}
