@@ -13,9 +13,19 @@ pub data Viewing { home: Home, minute: Minute, seconds_viewed: Int, credits: Map
 
 // This is proved of every Viewing that the package returns. A tool can run it on one that it has
 // stored or adjusted.
-pub fn Viewing.adds_up(self) -> Bool { maps.sum(@credits, seconds => seconds) == @seconds_viewed }
+pub fn Viewing.adds_up(self) -> Bool {
+  // Other claims are written in terms of this function, so here the rule is stated without it.
+  claim result == (@credits.values().sum() == @seconds_viewed)
 
-pub fn Viewing.seconds_of(self, airing: Airing) -> Int { @credits.get(airing) else 0 }
+  maps.sum(@credits, seconds => seconds) == @seconds_viewed
+}
+
+pub fn Viewing.seconds_of(self, airing: Airing) -> Int {
+  // Other claims rely on this one too.
+  claim result == if @credits.has(airing) { @credits[airing] } else { 0 }
+
+  @credits.get(airing) else 0
+}
 
 pub fn credit(
   home: Home,

@@ -40,9 +40,17 @@ test "a channel with no schedule keeps its seconds, and no other channel's progr
     == [(news, 10), (Airing { channel: "two", program: none }, 10)]
 }
 
-test "the sum rule notices a second that's been lost" {
+test "the sum rule notices a second that's been lost, or one too many" {
   var viewing = credit_minute([(80, "one")])
   expect viewing.adds_up()
-  viewing.credits[news] -= 1
+  viewing.credits[each(news, quiz)] += each(-1, 1)
   expect not viewing.adds_up()
+}
+
+test "the sum rule isn't fooled by credits whose total would wrap around" {
+  var viewing = credit_minute([(80, "one")])
+  viewing.credits[news] = Int.max_value()
+  viewing.credits[quiz] = Int.max_value()
+  viewing.credits[Airing { channel: "one", program: none }] = 12
+  expect viewing.seconds_viewed == 10 and not viewing.adds_up()
 }
