@@ -56,10 +56,18 @@ ReadError is Shown {
 pub fn refresh(edit ledger: Ledger, answer: ScheduleSource.read) -> ignorable List<Correction>
     fails ReadError {
   claim if answer is :found(schedule) {
-    succeeds and ledger.is_revision_of(old ledger, schedule)
+    succeeds
+      and ledger.is_revision_of(old ledger, schedule)
+      and ledgers.reports_every_change(result, old ledger, ledger, schedule)
+      and ledgers.reports_only_changes(result, old ledger, ledger, schedule)
   } else {
     fails and identical(ledger, old ledger)
   }
+
+  // A channel is only called unknown if the host said so, since a caller may stop asking for it.
+  claim (fails :unknown_channel) == (answer is :unknown_channel)
+  claim if answer is :failed(reason) { fails :failed(reason) }
+  claim (fails :no_answer) == (answer is not (:found(_) | :unknown_channel | :failed(_)))
 
   match answer {
     :found(schedule) => ledger.apply(schedule)

@@ -13,19 +13,8 @@ pub fn Ledger.apply(edit self, schedule: Schedule) -> ignorable List<Correction>
     result.is_empty() and identical(self, old self)
   }
 
-  // Only the minutes that overlap a changed slot are affected, and every change is reported.
-  claim every home: Home {
-    every minute: Minute {
-      @credits_alike(old self, home, minute)
-        or ((old self).is_touched(schedule, home, minute) and has_correction(result, home, minute))
-    }
-  }
-
-  claim every correction in result {
-    (old self).agrees_with(correction.before)
-      and @is_corrected_by(correction)
-      and (old self).is_touched(schedule, correction.before.home, correction.before.minute)
-  }
+  claim reports_every_change(result, old self, self, schedule)
+  claim reports_only_changes(result, old self, self, schedule)
 
   if @schedules.get(schedule.channel) == schedule { return [] }
 
@@ -107,6 +96,36 @@ fn Ledger.corrections_to(self, take earlier: List<Viewing>) -> List<Correction> 
 }
 
 // The claims are written in terms of these definitions.
+
+// Only the minutes that overlap a changed slot are affected, and each has a correction.
+pub spec fn reports_every_change(
+  corrections: [Correction],
+  unrevised: Ledger,
+  revised: Ledger,
+  schedule: Schedule,
+) -> Bool {
+  every home: Home {
+    every minute: Minute {
+      revised.credits_alike(unrevised, home, minute)
+        or (unrevised.is_touched(schedule, home, minute)
+          and has_correction(corrections, home, minute))
+    }
+  }
+}
+
+// Each correction has the true credits of a touched minute, before and after, and those differ.
+pub spec fn reports_only_changes(
+  corrections: [Correction],
+  unrevised: Ledger,
+  revised: Ledger,
+  schedule: Schedule,
+) -> Bool {
+  every correction in corrections {
+    unrevised.agrees_with(correction.before)
+      and revised.is_corrected_by(correction)
+      and unrevised.is_touched(schedule, correction.before.home, correction.before.minute)
+  }
+}
 
 pub spec fn Ledger.credits_alike(self, other: Ledger, home: Home, minute: Minute) -> Bool {
   every airing: Airing {

@@ -1,14 +1,16 @@
 // Reads schedules through the fake that the package ships, as a user's tests would.
 
 import crediter {
-  Airing, Channel, Ledger, Program, Sample, Schedule, ScheduleSource, Second, Slot, refresh,
+  Airing, Channel, Home, Ledger, Program, Sample, Schedule, ScheduleSource, Second, Slot, refresh,
 }
 import net { Host }
+import sim
 import tasks
 
 with crediter
 
 const host: Host = "schedules.example"
+const news = Airing { channel: "one", program: Program("News") }
 
 // The news is followed by a quiz.
 fn news_until(end: Int, channel: Channel = "one") -> Schedule {
@@ -27,9 +29,7 @@ fn watching_for_a_minute() -> Ledger {
   ledger
 }
 
-fn seconds_of_news(ledger: Ledger) -> Int {
-  ledger.credits("ann", 0).seconds_of(Airing { channel: "one", program: Program("News") })
-}
+fn seconds_of_news(ledger: Ledger) -> Int { ledger.credits("ann", 0).seconds_of(news) }
 
 test "a schedule that's revised partway through a run re-credits the minute" {
   var ledger = watching_for_a_minute()
@@ -41,6 +41,22 @@ test "a schedule that's revised partway through a run re-credits the minute" {
   expect refresh(edit ledger, ScheduleSource.read(host, "one")).size == 1
   expect seconds_of_news(ledger) == 45
   expect refresh(edit ledger, ScheduleSource.read(host, "one")).is_empty()
+}
+
+test "a refresh returns the correction of every home and minute, in order" {
+  var ledger = Ledger()
+  for (home, at) in [("bob", 60), ("bob", 50), ("ann", 55)] {
+    ledger.record(Sample { home: Home(home), at: Second(at), channel: "one" })
+  }
+
+  ledger.apply(news_until(20))
+  ScheduleSource.publish(host, news_until(63))
+  corrections = refresh(edit ledger, ScheduleSource.read(host, "one"))
+  expect corrections.all(correction => correction.before.seconds_of(news) == 0)
+  expect corrections
+      .map(correction => correction.after)
+      .map(after => (after.minute, after.home, after.seconds_of(news)))
+    == [(0, "ann", 5), (0, "bob", 10), (1, "ann", 3), (1, "bob", 3)]
 }
 
 test "revisions can be lined up before the run starts, in any order" {
@@ -76,14 +92,40 @@ test "a failed read says why, and leaves the credits as they were" {
     (:unknown_channel, "the schedule host doesn't have that channel"),
     (:failed("status 503"), "can't read the schedule: status 503"),
     (:timed_out, "no complete answer came from the schedule host"),
+    (:canceled, "no complete answer came from the schedule host"),
     (:malformed, "no complete answer came from the schedule host"),
     (:cut_short(:found(news_until(45))), "no complete answer came from the schedule host"),
+    (:cut_short(:unknown_channel), "no complete answer came from the schedule host"),
   )
 
   ScheduleSource.read.answer_next(answer)
   var message = ""
   _ = refresh(edit ledger, ScheduleSource.read(host, "one")) catch e { message = "{e}" }
   expect message == reason
+  expect seconds_of_news(ledger) == 20
+}
+
+type SlowSource { delay: Duration, schedule: Schedule }
+
+SlowSource is ScheduleSource {
+  fn read(self, _host: Host, _channel: Channel) -> ScheduleSource.read {
+    Sim.delay(@delay.ms())
+    :found(@schedule)
+  }
+}
+
+test "a read may take 60 seconds, and no longer" {
+  var ledger = watching_for_a_minute()
+  with ScheduleSource = SlowSource { delay: 60.1s, schedule: news_until(20) } {
+    expect refresh(edit ledger, ScheduleSource.read(host, "one")) fails :no_answer
+  }
+
+  expect seconds_of_news(ledger) == 0
+
+  with ScheduleSource = SlowSource { delay: 59.9s, schedule: news_until(20) } {
+    refresh(edit ledger, ScheduleSource.read(host, "one"))
+  }
+
   expect seconds_of_news(ledger) == 20
 }
 
