@@ -46,6 +46,7 @@ fn log_of(
 
 pub fn Ledger.new() -> Ledger {
   claim every sample: Sample { not result.has_sample(sample) }
+  claim every channel: Channel { result.slots_of(channel).is_empty() }
 
   Ledger { logs: Map(), schedules: Map() }
 }
@@ -55,6 +56,12 @@ pub fn Ledger.new() -> Ledger {
 pub fn Ledger.record(edit self, sample: Sample) -> ignorable List<Minute> fails Conflict {
   claim fails == any other: Channel {
     other != sample.channel and (old self).has_sample(Sample { ..sample, channel: other })
+  }
+
+  claim if fails Conflict { sample: refused, already_logged } {
+    refused == sample
+      and already_logged != sample.channel
+      and @has_sample(Sample { ..sample, channel: already_logged })
   }
 
   claim if fails or (old self).has_sample(sample) { identical(self, old self) }

@@ -26,6 +26,9 @@ pub fn ReceiverLog.logged_at(self, at: Second) -> Channel? {
 }
 
 pub fn ReceiverLog.has_heard(self, channel: Channel) -> Bool {
+  // The claims about revisions call this function, so it needs one of its own.
+  claim result == any reading in @readings { reading.channel == channel }
+
   @readings.any(reading => reading.channel == channel)
 }
 

@@ -28,6 +28,17 @@ fn describe(slot: Slot) -> Text { "{slot.program} at {slot.start.moment()}" }
 // could go to either program.
 pub fn Schedule.new(channel: Channel, slots: [Slot]) -> Schedule fails BadSchedule {
   claim succeeds == are_in_order(slots.sorted_by(slot => slot.start))
+
+  // A refusal names slots that were given, and that really are at fault.
+  claim if fails :no_length(bad) { slots.has(bad) and bad.end <= bad.start }
+  claim if fails :overlap(first, second) {
+    slots.has(first)
+      and slots.has(second)
+      and (first != second or slots.count_of(first) > 1)
+      and first.covers(Int(second.start))
+      and second.covers(Int(second.start))
+  }
+
   claim if succeeds {
     result.channel == channel and is_permutation(result.slots, slots)
   }

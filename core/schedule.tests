@@ -17,6 +17,11 @@ test "slots that share even one second are refused" {
     == "News at 1970-01-01T00:00:00.000Z overlaps Quiz at 1970-01-01T00:01:30.000Z"
 }
 
+test "a slot that's given twice overlaps itself" {
+  news = slot("News", 0, 90)
+  expect Schedule("one", [news, slot("Quiz", 90, 200), news]) fails :overlap(news, news)
+}
+
 test "a slot has to end after it starts" {
   expect Schedule("one", [slot("News", 60, each(60, 59))]) fails :no_length(_)
 }

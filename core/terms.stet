@@ -16,6 +16,9 @@ pub type Minute = distinct Int where -1_036_120_320 <= it <= 4_223_371_680
 pub fn Minute.containing(second: Second) -> Minute {
   claim result.start() <= Int(second) < result.end()
 
+  // Other claims call `start`, so this ties it to the clock.
+  claim result.start() == Int(second) - Int(second).floor_mod(60)
+
   Minute(Int(second).floor_div(60))
 }
 
@@ -23,6 +26,11 @@ pub fn Minute.containing(second: Second) -> Minute {
 pub fn Minute.start(self) -> Int { Int(self) * 60 }
 
 // The first second of the next minute.
-pub fn Minute.end(self) -> Int { @start() + 60 }
+pub fn Minute.end(self) -> Int {
+  // Minutes meet exactly, so no second is in two of them, or in none.
+  claim result == (Int(self) + 1) * 60
+
+  @start() + 60
+}
 
 pub fn Minute.moment(self) -> Moment { Moment.from_seconds(@start()) }
