@@ -60,6 +60,7 @@ pub fn refresh(edit ledger: Ledger, answer: ScheduleSource.read) -> ignorable Li
       and ledger.is_revision_of(old ledger, schedule)
       and ledgers.reports_every_change(result, old ledger, ledger, schedule)
       and ledgers.reports_only_changes(result, old ledger, ledger, schedule)
+      and ledgers.are_by_minute_and_home(result)
   } else {
     fails and identical(ledger, old ledger)
   }

@@ -24,6 +24,9 @@ Conflict is Shown {
 // depend on its own log.
 pub type Ledger { logs: Map<Minute, Map<Home, ReceiverLog>>, schedules: Map<Channel, Schedule> }
   claim every channel, schedule in @schedules { schedule.channel == channel }
+  claim every _, homes in @logs {
+    not homes.is_empty() and every _, log in homes { not log.readings.is_empty() }
+  }
   claim every home: Home {
     every minute: Minute {
       every reading: Reading {
@@ -129,6 +132,12 @@ pub fn Ledger.minutes(self) -> List<Minute> {
     }
   }
 
+  claim every minute in result {
+    any home: Home { not log_of(@logs, home, minute).readings.is_empty() }
+  }
+
+  claim result.strictly_sorted((a, b) => a < b)
+
   @logs.keys().sorted()
 }
 
@@ -139,6 +148,12 @@ pub fn Ledger.report(self, minute: Minute) -> List<Viewing> {
     log_of(@logs, home, minute).readings.is_empty()
       or any viewing in result { viewing.home == home }
   }
+
+  claim every viewing in result { viewing.seconds_viewed > 0 } by {
+    logged_minute_is_viewed(self, viewing.home, minute)
+  }
+
+  claim result.strictly_sorted((a, b) => a.home < b.home)
 
   homes = @logs.get(minute) else return []
   homes.keys().sorted().map(home => @credits(home, minute))
@@ -220,5 +235,18 @@ proof fn credit_has_a_source(ledger: Ledger, home: Home, minute: Minute, airing:
       prove reaches(reading.at, minute)
         and ledger.has_sample(Sample { home, at: reading.at, channel: airing.channel })
     }
+  }
+}
+
+// Each sample in a minute's log has a second in that minute.
+proof fn logged_minute_is_viewed(ledger: Ledger, home: Home, minute: Minute) {
+  spec log = log_of(ledger.logs, home, minute)
+  claim log.readings.is_empty() or crediting.seconds_viewed(log, minute.start(), minute.end()) > 0
+
+  if log.readings.first() is some(reading) {
+    prove is_logged(ledger.logs, home, minute, reading)
+    second = max(Int(reading.at), minute.start())
+    prove log.channel_at(second) is not none
+    prove range_list(minute.start(), minute.end())[second - minute.start()] == second
   }
 }

@@ -15,6 +15,7 @@ pub fn Ledger.apply(edit self, schedule: Schedule) -> ignorable List<Correction>
 
   claim reports_every_change(result, old self, self, schedule)
   claim reports_only_changes(result, old self, self, schedule)
+  claim are_by_minute_and_home(result)
 
   if @schedules.get(schedule.channel) == schedule { return [] }
 
@@ -38,6 +39,8 @@ fn Ledger.touched_by(self, revised: Schedule) -> List<(Minute, Home)> {
     }
   }
 
+  claim result.strictly_sorted((a, b) => a < b)
+
   current = @schedules.get(revised.channel) else Schedule.empty(revised.channel)
   var touched = List<(Minute, Home)>()
   for minute, homes in @logs {
@@ -46,6 +49,8 @@ fn Ledger.touched_by(self, revised: Schedule) -> List<(Minute, Home)> {
         touched.has((done, home)) == (not _rest.has(done) and @is_touched(revised, home, done))
       }
     }
+
+    invariant touched.all_distinct(pair => pair)
 
     if current.differs_during(revised, minute.start(), minute.end()) {
       touched += heard_in(minute, homes, revised.channel)
@@ -68,11 +73,15 @@ fn heard_in(
     }
   }
 
+  claim result.all_distinct(pair => pair)
+
   logs.keys().filter(home => logs[home].has_heard(channel)).map(home => (minute, home))
 }
 
 // Credits these minutes again, and returns those that come out differently.
 fn Ledger.corrections_to(self, take earlier: List<Viewing>) -> List<Correction> {
+  proved require earlier.strictly_sorted((a, b) => is_listed_before(a, b))
+  claim are_by_minute_and_home(result)
   claim every correction in result {
     @is_corrected_by(correction)
       and any before in old earlier { identical(before, correction.before) }
@@ -86,6 +95,11 @@ fn Ledger.corrections_to(self, take earlier: List<Viewing>) -> List<Correction> 
   for at, before in take earlier {
     invariant every done in (old earlier)[..at] {
       @has_credits_of(done) or has_correction(corrections, done.home, done.minute)
+    }
+
+    invariant are_by_minute_and_home(corrections)
+    invariant every correction in corrections {
+      every later in (old earlier)[at..] { is_listed_before(correction.before, later) }
     }
 
     after = @credits(before.home, before.minute)
@@ -125,6 +139,15 @@ pub spec fn reports_only_changes(
       and revised.is_corrected_by(correction)
       and unrevised.is_touched(schedule, correction.before.home, correction.before.minute)
   }
+}
+
+// The order is strict, so no home and minute is corrected twice.
+pub spec fn are_by_minute_and_home(corrections: [Correction]) -> Bool {
+  corrections.strictly_sorted((a, b) => is_listed_before(a.before, b.before))
+}
+
+pub spec fn is_listed_before(a: Viewing, b: Viewing) -> Bool {
+  (a.minute, a.home) < (b.minute, b.home)
 }
 
 pub spec fn Ledger.credits_alike(self, other: Ledger, home: Home, minute: Minute) -> Bool {
