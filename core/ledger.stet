@@ -1,7 +1,7 @@
 // Holds a run's samples and schedules. Credits are worked out from those when they're asked for, so
 // they can't go stale, and don't depend on the order in which things arrived.
 
-part revisions
+part meaning, revisions
 
 import ./receiver_log { Reading, ReceiverLog, sample_seconds }
 import ./schedule as scheduling { Schedule, Slot, has_changed_slot }
