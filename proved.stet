@@ -1,0 +1,124 @@
+// Rules about several calls, in terms of the credits that a caller sees. This file is only here for
+// its proofs, and users can't import it.
+
+import ./core/ledger as ledgers { Ledger, Sample }
+import ./core/schedule as schedules { Schedule, Slot }
+import ./core/terms { Channel, Home, Minute }
+import ./core/viewing as viewings { Airing }
+
+// Slots make the same schedule whatever order they're listed in.
+pub proof fn order_of_slots_is_ignored(channel: Channel, slots: [Slot], shuffled: [Slot]) {
+  require is_permutation(slots, shuffled)
+  claim if Schedule(channel, slots) returns schedule {
+    Schedule(channel, shuffled) returns other and other == schedule
+  }
+
+  if Schedule(channel, slots) returns schedule {
+    permutation_sorted(
+      shuffled.sorted_by(slot => slot.start),
+      schedule.slots,
+      (a, b) => a.start < b.start,
+    )
+  }
+}
+
+// Applying a schedule again changes nothing, even if a sample has come in between.
+pub fn apply_twice(edit ledger: Ledger, schedule: Schedule, sample: Sample) -> ProofOnly<Bool> {
+  claim result
+
+  ledger.apply(schedule)
+  _ = ledger.record(sample) catch _ {}
+  spec before = ledger
+  corrections = ledger.apply(schedule)
+  proof_only(corrections.is_empty() and identical(ledger, before))
+}
+
+// A revision moves seconds among its own channel's programs, in minutes that a changed slot
+// overlaps. It never changes how long a home viewed.
+pub fn revise(edit ledger: Ledger, schedule: Schedule, home: Home, minute: Minute, airing: Airing) {
+  spec before = (old ledger).credits(home, minute)
+  spec start = 60 * Int(minute)
+  spec old_slots = (old ledger).slots_of(schedule.channel)
+  claim ledger.credits(home, minute).seconds_viewed == before.seconds_viewed
+  claim if ledger.credits(home, minute).seconds_of(airing) != before.seconds_of(airing) {
+    airing.channel == schedule.channel and any slot: Slot {
+      old_slots.has(slot) != schedule.slots.has(slot)
+        and Int(slot.start) < start + 60
+        and start < Int(slot.end)
+    }
+  }
+
+  spec unrevised = ledger
+  ledger.apply(schedule)
+  prove airing.channel == schedule.channel
+      or ledger.credits(home, minute).seconds_of(airing) == before.seconds_of(airing) by {
+    if airing.channel != schedule.channel {
+      history_is_ignored(unrevised, ledger, home, minute, airing)
+    }
+  }
+
+  prove ledger.credits_alike(unrevised, home, minute)
+    or unrevised.is_touched(schedule, home, minute)
+}
+
+// A sample changes no credit but its own home's, in the minutes that its ten seconds fall in.
+pub fn record_late(
+  edit ledger: Ledger,
+  sample: Sample,
+  home: Home,
+  minute: Minute,
+  airing: Airing,
+) {
+  spec before = (old ledger).credits(home, minute)
+  spec start = 60 * Int(minute)
+  claim if ledger.credits(home, minute).seconds_of(airing) != before.seconds_of(airing) {
+    home == sample.home and Int(sample.at) < start + 60 and start < Int(sample.at) + 10
+  }
+
+  _ = ledger.record(sample) catch _ {}
+}
+
+// A home's credits don't depend on the order in which things arrived, on earlier schedules, or on
+// other homes. Nor does a program's credit depend on another channel's schedule.
+pub proof fn history_is_ignored(a: Ledger, b: Ledger, home: Home, minute: Minute, airing: Airing) {
+  require every sample: Sample {
+    sample.home != home or a.has_sample(sample) == b.has_sample(sample)
+  }
+
+  require a.slots_of(airing.channel) == b.slots_of(airing.channel)
+  claim a.credits(home, minute).seconds_of(airing) == b.credits(home, minute).seconds_of(airing)
+
+  prove every second: Int {
+    a.was_tuned_to(home, airing.channel, second) == b.was_tuned_to(home, airing.channel, second)
+  } by {
+    tuning_is_alike(a, b, home, airing.channel, second)
+    tuning_is_alike(b, a, home, airing.channel, second)
+  }
+
+  prove every second: Int { a.was_on_air(airing, second) == b.was_on_air(airing, second) }
+
+  count_same(
+    range_list(60 * Int(minute), 60 * Int(minute) + 60),
+    second => a.was_tuned_to(home, airing.channel, second) and a.was_on_air(airing, second),
+    second => b.was_tuned_to(home, airing.channel, second) and b.was_on_air(airing, second),
+  )
+
+  ledgers.credits_follow_samples_and_slots(a, home, minute, airing)
+  ledgers.credits_follow_samples_and_slots(b, home, minute, airing)
+}
+
+proof fn tuning_is_alike(a: Ledger, b: Ledger, home: Home, channel: Channel, second: Int) {
+  require every sample: Sample {
+    sample.home != home or a.has_sample(sample) == b.has_sample(sample)
+  }
+
+  claim if a.was_tuned_to(home, channel, second) { b.was_tuned_to(home, channel, second) }
+
+  prove every sample: Sample {
+    a.is_recent(sample, home, second) == b.is_recent(sample, home, second)
+  }
+
+  prove every sample: Sample {
+    a.is_latest(sample, home, second) == b.is_latest(sample, home, second)
+  }
+}
