@@ -26,10 +26,12 @@
 - Ids and program names are compared exactly, with their case and spaces.
 - A program is known by its channel and name. Two slots of the same name share one credit in a minute,
   so cutting a slot in two corrects nothing.
+- A revision that only changes the order of a minute's programs, and none of their seconds, returns no
+  correction for it.
 - A slot has the second that it starts at, and not the one that it ends at.
 - A channel's first schedule counts as a revision of the samples that were already recorded.
 - Minutes are listed earliest first, homes in order of their ids, and a minute's credits in the order
   that they were watched.
 - A schedule read may take 60 seconds. An answer that was cut short isn't applied.
 - CSV with only a header is a schedule with no slots. Text without the header is refused, and so is a
-  blank program name.
+  blank program name. One bad row refuses the whole text, but rows with nothing in them are skipped.

@@ -52,3 +52,12 @@ test "the first and last times that a sample can have are credited in full" {
   ledger.record(sample("ann", -62_167_219_200, "one"))
   expect ledger.everything().map(viewing => viewing.seconds_viewed) == [10, 1, 9]
 }
+
+test "ids that differ only in case or spaces are different homes and channels" {
+  (home, channel) = each(("Ann", "One"), ("ann ", "one "))
+  var ledger = Ledger()
+  ledger.record(sample("ann", 0, "one"))
+  expect ledger.record(sample("ann", 0, channel)) fails Conflict { .. }
+  expect ledger.record(sample(home, 0, "one")) == [0]
+  expect ledger.report(0).size == 2
+}

@@ -1,4 +1,6 @@
 fn log_of(readings: [(Int, Str)]) -> ReceiverLog {
+  require Set.of(readings.map(reading => reading.0)).size == readings.size
+
   var log = ReceiverLog()
   for (at, channel) in readings {
     log.add(Reading { at: Second(at), channel: Channel(channel) })

@@ -60,6 +60,27 @@ test "cutting a slot in two corrects nothing, since the program is the same" {
   expect ledger.apply(schedule_of("two", [("Sport", 0, 95), ("Sport", 95, 300)])).is_empty()
 }
 
+test "a name that changes only in case or spaces is another program, or another channel" {
+  var ledger = evening()
+  expect ledger.apply(schedule_of(each("Two", "two "), [("Darts", 0, 300)])).is_empty()
+  expect ledger.apply(schedule_of("two", [(each("SPORT", "Sport "), 0, 300)])).size == 5
+}
+
+test "programs that swap places within a minute keep their seconds, so nothing is corrected" {
+  var ledger = evening()
+  ledger.apply(schedule_of("two", [("Golf", 0, 30), ("Darts", 30, 60)]))
+  expect ledger.apply(schedule_of("two", [("Darts", 0, 30), ("Golf", 30, 60)])).is_empty()
+  expect describe(ledger.credits("bob", 0)) == "bob 0: Darts 30, Golf 30"
+}
+
+test "a schedule with no slots withdraws them all, and going back restores the credits" {
+  var ledger = evening()
+  expect ledger.apply(schedule_of("two", [])).map(correction => describe(correction.after))
+    == List.filled_by(5, minute => "bob {minute}: unscheduled 60")
+  expect ledger.apply(schedule_of("two", [("Sport", 0, 300)])).size == 5
+  expect ledger.everything() == evening().everything()
+}
+
 test "a first schedule corrects the samples that came before it, by minute and then by home" {
   var ledger = Ledger()
   for (home, at) in [("bob", 60), ("bob", 0), ("ann", 55)] {

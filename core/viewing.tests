@@ -31,6 +31,11 @@ test "a program gets nothing from a home that only watched the other side of the
   expect viewing.seconds_of(news) == 0 and viewing.credits.into_list() == [(quiz, 20)]
 }
 
+test "a program that a home comes back to has one credit, in the place where it was first seen" {
+  expect credit_minute([(60, "two"), (70, "one"), (80, "two"), (90, "one")]).credits.into_list()
+    == [(Airing { channel: "two", program: none }, 20), (news, 10), (quiz, 10)]
+}
+
 test "only the part of a sample that's inside the minute counts" {
   expect credit_minute([(53, "one"), (118, "one")]).credits.into_list() == [(news, 3), (quiz, 2)]
 }

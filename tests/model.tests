@@ -57,6 +57,11 @@ fn Model.everything(self) -> List<Viewing> {
   all
 }
 
+// `==` ignores the order of a minute's credits, which are to be in the order watched.
+fn expect_same(actual: Viewing, expected: Viewing) {
+  expect actual == expected and actual.credits.keys() == expected.credits.keys()
+}
+
 fn record(edit ledger: Ledger, edit model: Model, sample: Sample) {
   match model.samples.find_where(other => other.home == sample.home and other.at == sample.at) {
     none => {
@@ -89,7 +94,9 @@ fn apply(edit ledger: Ledger, edit model: Model, channel: Channel, slots: [Slot]
 
   corrections = ledger.apply(Schedule(channel, slots.reversed()))
   expect corrections == expected
-  for correction in corrections {
+  for at, correction in corrections {
+    expect_same(correction.before, expected[at].before)
+    expect_same(correction.after, expected[at].after)
     start = Int(correction.after.minute) * 60
     expect changed.any(slot => Int(slot.start) < start + 60 and start < Int(slot.end))
   }
@@ -136,7 +143,7 @@ test "any run of samples and revisions is credited as the model says" (steps: Li
 
   expected = model.everything()
   for viewing in expected {
-    expect ledger.credits(viewing.home, viewing.minute) == viewing
+    expect_same(ledger.credits(viewing.home, viewing.minute), viewing)
   }
 
   reported = ledger.minutes().flat_map(minute => ledger.report(minute))
