@@ -1,0 +1,27 @@
+#!/bin/sh
+# Adds the package to a new program, with no grants, and runs README.md's two examples there.
+set -eu
+
+package=$PWD
+scratch=$(mktemp -d)
+trap 'rm -rf "$scratch"' EXIT
+
+# Prints README.md's nth block of Stet code.
+example() {
+  awk -v n="$1" '/^```/ { inside = ($0 == "```stet" && ++seen == n); next } inside' "$package/README.md"
+}
+
+cd "$scratch"
+stet new user tool empty
+cd user
+stet add "$package" panel/crediter
+
+example 1 > src/main.stet
+stet build src/main.stet --dev -o tmp/example
+tmp/example > tmp/printed
+printf 'News 25\nQuiz 35\n' | diff - tmp/printed
+
+mkdir tests
+example 2 > tests/example.tests
+grep -q '^test ' tests/example.tests
+stet test tests/example.tests
