@@ -90,12 +90,7 @@ pub proof fn history_is_ignored(a: Ledger, b: Ledger, home: Home, minute: Minute
 
   prove every second: Int {
     a.was_tuned_to(home, airing.channel, second) == b.was_tuned_to(home, airing.channel, second)
-  } by {
-    tuning_is_alike(a, b, home, airing.channel, second)
-    tuning_is_alike(b, a, home, airing.channel, second)
   }
-
-  prove every second: Int { a.was_on_air(airing, second) == b.was_on_air(airing, second) }
 
   count_same(
     range_list(60 * Int(minute), 60 * Int(minute) + 60),
@@ -103,22 +98,7 @@ pub proof fn history_is_ignored(a: Ledger, b: Ledger, home: Home, minute: Minute
     second => b.was_tuned_to(home, airing.channel, second) and b.was_on_air(airing, second),
   )
 
+  // Each ledger's credit is that count.
   ledgers.credits_follow_samples_and_slots(a, home, minute, airing)
   ledgers.credits_follow_samples_and_slots(b, home, minute, airing)
-}
-
-proof fn tuning_is_alike(a: Ledger, b: Ledger, home: Home, channel: Channel, second: Int) {
-  require every sample: Sample {
-    sample.home != home or a.has_sample(sample) == b.has_sample(sample)
-  }
-
-  claim if a.was_tuned_to(home, channel, second) { b.was_tuned_to(home, channel, second) }
-
-  prove every sample: Sample {
-    a.is_recent(sample, home, second) == b.is_recent(sample, home, second)
-  }
-
-  prove every sample: Sample {
-    a.is_latest(sample, home, second) == b.is_latest(sample, home, second)
-  }
 }

@@ -244,9 +244,7 @@ proof fn logged_minute_is_viewed(ledger: Ledger, home: Home, minute: Minute) {
   claim log.readings.is_empty() or crediting.seconds_viewed(log, minute.start(), minute.end()) > 0
 
   if log.readings.first() is some(reading) {
-    prove is_logged(ledger.logs, home, minute, reading)
     second = max(Int(reading.at), minute.start())
-    prove log.channel_at(second) is not none
     prove range_list(minute.start(), minute.end())[second - minute.start()] == second
   }
 }

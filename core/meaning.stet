@@ -21,7 +21,6 @@ pub proof fn credits_follow_samples_and_slots(
       == (ledger.was_tuned_to(home, airing.channel, second) and ledger.was_on_air(airing, second))
   } by {
     log_follows_samples(ledger, home, minute, airing.channel, second)
-    schedule_follows_slots(ledger, airing, second)
   }
 }
 
@@ -78,16 +77,10 @@ proof fn log_has_recent_samples(ledger: Ledger, home: Home, minute: Minute, seco
   claim every sample: Sample {
     not ledger.is_recent(sample, home, second)
       or log.readings.has(Reading { at: sample.at, channel: sample.channel })
-  } by {
-    prove if ledger.is_recent(sample, home, second) {
-      is_logged(ledger.logs, home, minute, Reading { at: sample.at, channel: sample.channel })
-    }
   }
 
   claim every reading in log.readings {
     ledger.has_sample(Sample { home, at: reading.at, channel: reading.channel })
-  } by {
-    prove is_logged(ledger.logs, home, minute, reading)
   }
 }
 
@@ -109,9 +102,4 @@ proof fn log_follows_samples(
     prove ledger.is_latest(latest, home, second)
     prove every other: Sample { other == latest or not ledger.is_latest(other, home, second) }
   }
-}
-
-proof fn schedule_follows_slots(ledger: Ledger, airing: Airing, second: Int) {
-  claim (ledger.schedules.get(airing.channel)?.program_at(second) == airing.program)
-    == ledger.was_on_air(airing, second)
 }

@@ -24,6 +24,8 @@ pub fn Ledger.apply(edit self, schedule: Schedule) -> ignorable List<Correction>
   earlier = touched.map(((minute, home)) => @credits(home, minute))
   @schedules[schedule.channel] = schedule
   proof untouched_minutes_stay(unrevised, self, schedule)
+
+  // Each touched minute was credited before the schedule was replaced.
   prove every i, before in earlier {
     touched[i] == (before.minute, before.home) and unrevised.agrees_with(before)
   }

@@ -48,7 +48,7 @@ pub fn credit(
 
     // The total and the credits are both right for the part of the minute that's done.
     invariant viewed == seconds_viewed(log, minute.start(), second)
-    invariant maps.sum(credits, seconds => seconds) == viewed
+    invariant maps.sum(credits, seconds => seconds) == viewed  // This is the sum rule.
     invariant every airing: Airing {
       (credits.get(airing) else 0)
         == seconds_watching(airing, log, schedules, minute.start(), second)
