@@ -11,16 +11,19 @@
   the one applied last wins.
 - **Can a home watch two channels at once?** We assume one receiver for each home. A second channel
   for the same home and second is refused. A home with two sets needs an id for each.
+- **What if a source answers with another channel's schedule?** `refresh` only sees the answer, so it
+  applies the schedule to the channel that the schedule names, and not to the one that was asked for.
 
 ## Rules that must always hold
 1. For every home and minute, the credits add up to exactly the seconds viewed, in whole seconds.
 2. A minute that straddles a program change is split by the seconds viewed on each side.
 3. A sample is credited only to a program on its own channel.
 4. A revision changes only the minutes that overlap the slots it changed, and reports each one that it
-   changes.
+   changes. It never changes the seconds viewed, or another channel's credits.
 5. Applying the same schedule twice changes nothing.
 6. No second is counted twice, and a late sample changes only its own home's minutes that it falls in.
 7. A refused sample or schedule, or a failed read, leaves every credit as it was.
+8. Credits don't depend on the order in which the accepted samples and the current schedules arrived.
 
 ## Other rules
 - Ids and program names are compared exactly, with their case and spaces.

@@ -73,17 +73,37 @@ test "the schedule changes partway through the run" with crediter {
 
 ## What's proved
 - For every home and minute, the credits add up to exactly the seconds viewed, which are at most 60.
-- Each program gets exactly the seconds in which the home was on its channel and it was on air.
+  `adds_up` is true just when they do, for any `Viewing`.
+- A second counts as viewed, once, if the home has a sample at it or in the nine before. The latest
+  such sample gives its channel.
+- Each program gets exactly the seconds in which the home was on its channel and it was on air. So
+  those don't depend on the order in which samples and schedules arrived, or on other homes.
 - No channel is credited unless that home has a sample of it that falls in the minute, and no program
   unless that channel has a slot for it there.
-- A revision changes only minutes that overlap a slot that it added, removed or altered. `apply`
-  returns a true correction for every home and minute that changed, and for no other.
-- Applying the schedule that a channel already has changes nothing.
-- A sample is refused only if its home has another channel at that second. A new one changes only its
-  own home's minutes that it falls in. A repeat, a refusal or a failed read changes nothing.
-- `minutes` and `report` leave out no minute and no home that has a sample.
+- A revision changes only its own channel's credits, in minutes that overlap a slot that it added,
+  removed or altered, and never the seconds viewed. `apply` and `refresh` return one true correction
+  for every home and minute that changed, and for no other, by minute and then by home.
+- Applying the schedule that a channel already has changes nothing, whatever order its slots were
+  listed in.
+- A sample is refused just when its home has another channel at that second, and the refusal names
+  that channel. A new one changes only its own home's minutes that it falls in. A repeat, a refusal or
+  a failed read changes nothing.
+- A schedule is refused just when slots overlap or one has no length, and the refusal names slots that
+  are at fault.
+- `refresh` fails with `unknown_channel` or `failed` just when the source said so. A read that timed
+  out, was canceled, broke or was cut short is `no_answer`.
+- `parse_schedule` gives the schedule the channel that you named, and exactly the slots that were read
+  from the text. Reading them is only tested.
+- `minutes` and `report` list every minute and home with any viewing, once and in order, and no other.
+
+The proofs start from the samples and schedules that you pass in. Nothing checks that your
+`ScheduleSource` returns the channel that it was asked for, or all of its slots. For example, CSV that
+was cut off at the end of a row reads as a shorter schedule, and applying it withdraws the rest.
 
 ## What's only tested
-- The order of what `minutes`, `report` and `apply` return, and that they list nothing twice and
-  `minutes` and `report` nothing empty. Generated runs are compared with a second-by-second model.
-- That `refresh` passes on the corrections, parsing CSV, the error messages and the fake source.
+- That a minute's credits are in the order watched. Generated runs are compared with a
+  second-by-second model.
+- Reading slots from CSV, on generated schedules and on broken rows.
+- The fake source, against a model, and with tasks that use it at the same time.
+- The 60-second limit on a read, and the wording of the error messages.
+- That the two examples above run in a program that adds the package with no grants.
