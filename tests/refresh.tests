@@ -129,6 +129,31 @@ test "a read may take 60 seconds, and no longer" {
   expect seconds_of_news(ledger) == 20
 }
 
+// Answers with the same schedule, whichever channel was asked for.
+type OneChannelSource { schedule: Schedule }
+
+OneChannelSource is ScheduleSource {
+  fn read(self, _host: Host, _channel: Channel) -> ScheduleSource.read { :found(@schedule) }
+}
+
+fn news_after_reading(channel: Channel) -> Int {
+  var ledger = watching_for_a_minute()
+  refresh(edit ledger, ScheduleSource.read(host, channel))
+  seconds_of_news(ledger)
+}
+
+test "a source that answers for another channel is stopped before anything is applied" {
+  sim.allow_panics(1)
+  other: Channel = each("two", "One")
+  with ScheduleSource = OneChannelSource { schedule: news_until(45) } {
+    expect news_after_reading("one") == 45
+    expect tasks.isolated(() => news_after_reading(other)) fails tasks.StopReport {
+      reason: :panic,
+      ..,
+    }
+  }
+}
+
 // Returns the seconds of news after each refresh.
 fn poll() -> List<Int> {
   var ledger = watching_for_a_minute(), seen = List<Int>()
