@@ -1,6 +1,8 @@
 // Rules about several calls, in terms of the credits that a caller sees. This file is only here for
 // its proofs, and users can't import it.
 
+import net { Host }
+import ./crediter { ScheduleSource, refresh }
 import ./core/ledger as ledgers { Ledger, Sample }
 import ./core/schedule as schedules { Schedule, Slot }
 import ./core/terms { Channel, Home, Minute }
@@ -59,6 +61,27 @@ pub fn revise(edit ledger: Ledger, schedule: Schedule, home: Home, minute: Minut
 
   prove ledger.credits_alike(unrevised, home, minute)
     or unrevised.is_touched(schedule, home, minute)
+}
+
+// Whatever a source answers, refreshing one channel changes no other channel's credits.
+pub fn refresh_channel(
+  edit ledger: Ledger,
+  host: Host,
+  channel: Channel,
+  home: Home,
+  minute: Minute,
+  airing: Airing,
+) {
+  spec before = (old ledger).credits(home, minute)
+  claim if ledger.credits(home, minute).seconds_of(airing) != before.seconds_of(airing) {
+    airing.channel == channel
+  }
+
+  spec unrevised = ledger
+  _ = refresh(edit ledger, ScheduleSource.read(host, channel)) catch _ {}
+  if airing.channel != channel {
+    proof history_is_ignored(unrevised, ledger, home, minute, airing)
+  }
 }
 
 // A sample changes no credit but its own home's, in the minutes that its ten seconds fall in.
