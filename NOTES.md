@@ -11,13 +11,12 @@
   the one applied last wins.
 - **Can a home watch two channels at once?** We assume one receiver for each home. A second channel
   for the same home and second is refused. A home with two sets needs an id for each.
-- **What if a source answers with another channel's schedule?** `refresh` only sees the answer, so it
-  applies the schedule to the channel that the schedule names, and not to the one that was asked for.
 
 ## Rules that must always hold
 1. For every home and minute, the credits add up to exactly the seconds viewed, in whole seconds.
 2. A minute that straddles a program change is split by the seconds viewed on each side.
-3. A sample is credited only to a program on its own channel.
+3. A sample is credited only to a program on its own channel, and reading one channel's schedule
+   never changes another channel's credits.
 4. A revision changes only the minutes that overlap the slots it changed, and reports each one that it
    changes. It never changes the seconds viewed, or another channel's credits.
 5. Applying the same schedule twice changes nothing.

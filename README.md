@@ -47,9 +47,13 @@ The ledger is in memory. A week of 1,000 homes, or ten million samples, takes ab
 to record and another to report.
 
 ## Reading schedules, and testing with revisions
-Your program provides the port `ScheduleSource`, in whatever protocol its host speaks. In a .tests
-file, `with crediter` provides a fake one. `publish` revises it at once, and `publish_after` after
-that many more reads of the channel, which suits a run that the test starts with one call.
+Your program provides the port `ScheduleSource`, in whatever protocol its host speaks. Its schedule
+has to name the channel that was asked for, or the read panics, and `stet check` warns of a provider
+where that could happen. If the name comes from the host, compare it first, and return `failed`.
+
+In a .tests file, `with crediter` provides a fake source. `publish` revises it at once, and
+`publish_after` after that many more reads of the channel, which suits a run that the test starts with
+one call.
 
 ```stet
 import panel/crediter { Ledger, Program, Sample, Schedule, ScheduleSource, Slot, refresh }
@@ -92,12 +96,14 @@ test "the schedule changes partway through the run" with crediter {
   are at fault.
 - `refresh` fails with `unknown_channel` or `failed` just when the source said so. A read that timed
   out, was canceled, broke or was cut short is `no_answer`.
+- Reading and refreshing one channel changes no other channel's credits. That rests on the answer
+  naming the right channel, which is checked on every read.
 - `parse_schedule` gives the schedule the channel that you named, and exactly the slots that were read
   from the text. Reading them is only tested.
 - `minutes` and `report` list every minute and home with any viewing, once and in order, and no other.
 
 The proofs start from the samples and schedules that you pass in. Nothing checks that your
-`ScheduleSource` returns the channel that it was asked for, or all of its slots. For example, CSV that
+`ScheduleSource` returns the right slots, or all of them. For example, CSV that
 was cut off at the end of a row reads as a shorter schedule, and applying it withdraws the rest.
 
 ## What's only tested

@@ -35,6 +35,9 @@ pub port ScheduleSource {
   // Returns the channel's whole schedule, as the host now has it.
   read(host: Host, channel: Channel) dials host within 60s
     -> found(Schedule) | unknown_channel | failed(Text)
+    // `refresh` goes by the channel that the schedule names, so a provider that names another one
+    // panics. If the name comes from the host, compare it first, and return `failed`.
+    guarded claim if result is :found(schedule) { schedule.channel == channel }
 }
 
 // `failed` has the provider's reason. `no_answer` means that the read timed out, was canceled or
