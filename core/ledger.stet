@@ -81,6 +81,8 @@ pub fn Ledger.record(edit self, sample: Sample) -> ignorable List<Minute> fails 
     }
   }
 
+  claim if succeeds { result.strictly_sorted((a, b) => a < b) }
+
   claim if succeeds {
     every home: Home {
       every minute: Minute {

@@ -55,7 +55,11 @@ pub fn Schedule.new(channel: Channel, slots: [Slot]) -> Schedule fails BadSchedu
 }
 
 // A schedule with no slots, which stands for a channel that hasn't had one yet.
-pub fn Schedule.empty(channel: Channel) -> Schedule { Schedule { channel, slots: [] } }
+pub fn Schedule.empty(channel: Channel) -> Schedule {
+  claim result.channel == channel and result.slots.is_empty()
+
+  Schedule { channel, slots: [] }
+}
 
 // Returns the program that's on at `start`, or none in a gap, and when that stops being so, which
 // is `end` at the latest.

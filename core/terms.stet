@@ -33,4 +33,8 @@ pub fn Minute.end(self) -> Int {
   @start() + 60
 }
 
-pub fn Minute.moment(self) -> Moment { Moment.from_seconds(@start()) }
+pub fn Minute.moment(self) -> Moment {
+  claim result.micros() == Int(self) * 60_000_000
+
+  Moment.from_seconds(@start())
+}
