@@ -25,6 +25,23 @@ test "a bad schedule in CSV is refused before it can be applied" {
   expect message == "Quiz at 1970-01-01T00:10:00.000Z doesn't end after it starts"
 }
 
+// Skipping it would withdraw its slot.
+test "a slot that passes midnight with the same date is refused, even after a good one" {
+  text = "{all_minute("News")}Film,1970-01-01T23:00:00Z,1970-01-01T01:00:00Z\n"
+  expect parse_schedule("one", text) fails crediter.BadSchedule.no_length(_)
+}
+
+test "a year of half-hour slots is read to its end" {
+  slots = List.filled_by(365 * 48, n => Slot {
+    program: Program("Show {n}"),
+    start: Second(n * 1800),
+    end: Second(n * 1800 + 1800),
+  })
+
+  lines = slots.map(slot => "{slot.program},{slot.start.moment()},{slot.end.moment()}\n")
+  expect parse_schedule("one", "program,start,end\n{lines.join("")}").slots == slots
+}
+
 // Any text can go in the name, between two letters that keep it from being blank.
 data Row { name: Text, gap: u16, extra_length: u16 }
 type Rows = List<Row> where it.size <= 50
