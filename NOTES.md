@@ -3,14 +3,24 @@
 ## Open questions
 - **Which seconds does a sample stand for?** The spec only says that one is logged every ten
   seconds. We take the ten seconds that start at its time, or fewer if the home's next sample comes
-  sooner. Longer gaps aren't filled in: they count as not viewed.
+  sooner. Longer gaps aren't filled in: they count as not viewed. So a receiver whose samples come 11
+  and 9 seconds apart in turn gets 57 seconds a minute. The alternative is to bridge short gaps.
 - **Who gets viewing that no slot covers?** The credits have to add up to the seconds viewed, so it's
   credited to the channel, with no program.
 - **How much does a revision replace?** We take a schedule to be all of one channel's slots for the
-  run, so a slot that a revision leaves out has been withdrawn. Schedules have no version numbers, and
-  the one applied last wins.
+  run, so a slot that a revision leaves out has been withdrawn. If a host only serves today's slots,
+  yesterday's viewing becomes unscheduled. The alternative is for a schedule to say what span it covers.
+- **Which of two revisions is the newer?** Schedules have no version numbers, and the one applied last
+  wins, even if it was read first. The alternative is a version from the host.
 - **Can a home watch two channels at once?** We assume one receiver for each home. A second channel
   for the same home and second is refused. A home with two sets needs an id for each.
+- **Can we tell that a CSV is whole?** Not from the text, so one that's cut off may read as a shorter
+  schedule, or with a wrong last cell. Requiring a last line break would catch the wrong cell, but
+  refuse valid files. Catching both needs a row count or an end mark from the host.
+- **May a CSV hold several channels?** We assume not, and ignore a `channel` column, so all of its
+  rows go to the channel that the caller names. The alternative is to refuse or skip the others.
+- **Is a change of order a correction?** We assume not. If a revision only swaps a minute's programs,
+  and each keeps its seconds, `credits` lists them in the new order, but no correction is returned.
 
 ## Rules that must always hold
 1. For every home and minute, the credits add up to exactly the seconds viewed, in whole seconds.
@@ -28,8 +38,6 @@
 - Ids and program names are compared exactly, with their case and spaces.
 - A program is known by its channel and name. Two slots of the same name share one credit in a minute,
   so cutting a slot in two corrects nothing.
-- A revision that only changes the order of a minute's programs, and none of their seconds, returns no
-  correction for it.
 - A slot has the second that it starts at, and not the one that it ends at.
 - A channel's first schedule counts as a revision of the samples that were already recorded.
 - Minutes are listed earliest first, homes in order of their ids, and a minute's credits in the order

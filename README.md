@@ -33,7 +33,7 @@ demo/main.stet is a longer example, with real dates, a schedule source and a rev
 | `Schedule(channel, slots)` | Makes a channel's schedule. Fails if slots overlap, or one has no length. |
 | `parse_schedule(channel, text)` | The same, from CSV with the columns `program`, `start` and `end`. Times are RFC 3339, in whole seconds. |
 | `ledger.record(sample)` | Adds a sample, in any order, and returns the minutes that it falls in. A repeat returns no minutes. Fails if the home has another channel at that second. |
-| `ledger.apply(schedule)` | Replaces **all** of the channel's slots. Returns a `Correction`, with `before` and `after`, for each home and minute that changed. |
+| `ledger.apply(schedule)` | Replaces **all** of the channel's slots. Returns a `Correction`, with `before` and `after`, for each home and minute whose seconds changed. |
 | `refresh(edit ledger, answer)` | Applies the answer of `ScheduleSource.read(host, channel)`, or fails if it has no schedule. |
 | `ledger.credits(home, minute)` | Returns a `Viewing`: the seconds viewed, and the seconds of each channel and program. |
 | `ledger.minutes()`, `ledger.report(minute)` | List the minutes with any viewing, and each home's `Viewing` for one of them. |
@@ -43,8 +43,9 @@ A `Second` and a `Minute` count from 1970, in UTC. Make them with `Second.of(mom
 `Minute.containing(second)`. A sample stands for the ten seconds that start at its time, or until the
 home's next sample if that's sooner. Seconds that no slot covers go to the channel, with no program.
 
-The ledger is in memory. A week of 1,000 homes, or ten million samples, takes about 800 MB, a second
-to record and another to report.
+The ledger is in memory. A week of 1,000 homes that watch four hours a day, or ten million samples,
+takes about 800 MB, a second to record and another to report. Apply schedules before samples if you
+can, since a first schedule that comes later returns a correction for every minute watched.
 
 ## Reading schedules, and testing with revisions
 Your program provides the port `ScheduleSource`, in whatever protocol its host speaks. Its schedule
@@ -81,12 +82,15 @@ test "the schedule changes partway through the run" with crediter {
 - A second counts as viewed, once, if the home has a sample at it or in the nine before. The latest
   such sample gives its channel.
 - Each program gets exactly the seconds in which the home was on its channel and it was on air. So
-  those don't depend on the order in which samples and schedules arrived, or on other homes.
+  those depend only on the home's accepted samples and the channel's latest schedule, and not on when
+  they arrived. Order does decide which of two conflicting samples is accepted, and which schedule is
+  the latest.
 - No channel is credited unless that home has a sample of it that falls in the minute, and no program
   unless that channel has a slot for it there.
 - A revision changes only its own channel's credits, in minutes that overlap a slot that it added,
   removed or altered, and never the seconds viewed. `apply` and `refresh` return one true correction
-  for every home and minute that changed, and for no other, by minute and then by home.
+  for every home and minute in which any program's seconds changed, and for no other, by minute and
+  then by home. A change in just the order of a minute's programs gets none.
 - Applying the schedule that a channel already has changes nothing, whatever order its slots were
   listed in.
 - A sample is refused just when its home has another channel at that second, and the refusal names
@@ -102,9 +106,11 @@ test "the schedule changes partway through the run" with crediter {
   from the text. Reading them is only tested.
 - `minutes` and `report` list every minute and home with any viewing, once and in order, and no other.
 
-The proofs start from the samples and schedules that you pass in. Nothing checks that your
-`ScheduleSource` returns the right slots, or all of them. For example, CSV that
-was cut off at the end of a row reads as a shorter schedule, and applying it withdraws the rest.
+The proofs start from the samples and schedules that you pass in, so these are up to you:
+- Check that a download is whole. CSV that was cut off in or after a row's last cell may still be
+  valid. Applying it withdraws the missing rows, and may shorten a name, or read `+05:30` as `+05`.
+- Give `parse_schedule` only that channel's rows. It ignores other columns, even one named `channel`.
+- Finish one read of a channel before you start the next, or an older answer may undo a newer one.
 
 ## What's only tested
 - That a minute's credits are in the order watched. Generated runs are compared with a
