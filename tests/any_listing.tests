@@ -1,0 +1,89 @@
+// Writes generated listings as CSV, and compares what's read with what was written.
+
+import crediter { Channel, Program, Second, Slot, parse_schedule }
+
+// The names are few and alike, so that rows often share one, and a loose comparison shows.
+table Station | id: Str {
+  north       | "north"
+  capital     | "North"
+  spaced      | "north "
+  longer      | "north 2"
+}
+
+type Column = channel | program | start | end | synopsis
+
+// Any text can go in the name, after a letter that keeps it from being blank.
+data Entry { station: Station, name: Text, synopsis: Text, gap: u8, extra_length: u8 }
+type Entries = List<Entry> where it.size <= 6
+
+// The columns are written in the order of their ranks.
+data Listing { entries: Entries, ranks: [u8; 5], uses_crlf: Bool }
+
+data Row { station: Station, slot: Slot, synopsis: Text }
+
+// A station's slots follow one another, so they only overlap other stations'.
+fn Listing.rows(self) -> List<Row> {
+  var rows = List<Row>()
+  for entry in @entries {
+    earlier = rows.last_where(row => row.station == entry.station)
+    start = Int(earlier?.slot.end else Second(0)) + entry.gap
+    slot = Slot {
+      program: Program("a{entry.name}"),
+      start: Second(start),
+      end: Second(start + 1 + entry.extra_length),
+    }
+
+    rows.push(Row { station: entry.station, slot, synopsis: entry.synopsis })
+  }
+
+  rows
+}
+
+fn Row.cell(self, column: Column) -> Text {
+  match column {
+    :channel => @station.id
+    :program => "{@slot.program}"
+    :start => "{@slot.start.moment()}"
+    :end => "{@slot.end.moment()}"
+    :synopsis => @synopsis
+  }
+}
+
+fn quoted_if_needed(cell: Str) -> Text {
+  if cell.bytes.all(byte => byte is not ('"' | ',' | '\r' | '\n')) { return cell }
+  "\"{cell.replace("\"", "\"\"")}\""
+}
+
+// The header and then each row, with their line breaks.
+fn Listing.lines(self) -> List<Text> {
+  columns = Column.all.sorted_by(column => @ranks[Int(column)])
+  line_break = if @uses_crlf { "\r\n" } else { "\n" }
+  var lines: List<Text> = ["{columns.map(column => column.name).join(",")}{line_break}"]
+  for row in @rows() {
+    lines.push("{columns.map(column => quoted_if_needed(row.cell(column))).join(",")}{line_break}")
+  }
+
+  lines
+}
+
+// The slots that the rows give a station, or none if they should be refused.
+fn expected_slots(rows: [Row], station: Station) -> List<Slot>? {
+  var slots = List<Slot>()
+  for row in rows {
+    if row.station == station { slots.push(row.slot) }
+  }
+
+  if rows.size > 0 and slots.size == 0 { none } else { slots }
+}
+
+fn read_slots(text: Str, station: Station) -> List<Slot>? {
+  schedule = parse_schedule(Channel(station.id), text) catch _ { return none }
+  schedule.slots
+}
+
+test "every channel gets all the rows listed for it, and no others" (listing: Listing) {
+  text = listing.lines().join("")
+  for station in Station.all {
+    expect read_slots(text, station) == expected_slots(listing.rows(), station)
+  }
+}
