@@ -17,8 +17,6 @@
 - **Can we tell that a CSV is whole?** Not from the text, so one that's cut off may read as a shorter
   schedule, or with a wrong last cell. Requiring a last line break would catch the wrong cell, but
   refuse valid files. Catching both needs a row count or an end mark from the host.
-- **May a CSV hold several channels?** We assume not, and ignore a `channel` column, so all of its
-  rows go to the channel that the caller names. The alternative is to refuse or skip the others.
 - **Is a change of order a correction?** We assume not. If a revision only swaps a minute's programs,
   and each keeps its seconds, `credits` lists them in the new order, but no correction is returned.
 
@@ -33,6 +31,7 @@
 6. No second is counted twice, and a late sample changes only its own home's minutes that it falls in.
 7. A refused sample or schedule, or a failed read, leaves every credit as it was.
 8. Credits don't depend on the order in which the accepted samples and the current schedules arrived.
+9. A CSV row that's listed for one channel never gives credit to viewing of another.
 
 ## Other rules
 - Ids and program names are compared exactly, with their case and spaces.
@@ -44,4 +43,5 @@
   that they were watched.
 - A schedule read may take 60 seconds. An answer that was cut short isn't applied.
 - CSV with only a header is a schedule with no slots. Text without the header is refused, and so is a
-  blank program name. One bad row refuses the whole text, but rows with nothing in them are skipped.
+  blank program name or channel. One bad row refuses the whole text, whichever channel it's for, but
+  rows with nothing in them are skipped.

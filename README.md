@@ -47,6 +47,12 @@ The ledger is in memory. A week of 1,000 homes that watch four hours a day, or t
 takes about 800 MB, a second to record and another to report. Apply schedules before samples if you
 can, since a first schedule that comes later returns a correction for every minute watched.
 
+## Reading CSV
+If the header has a column named exactly `channel`, in any position, `parse_schedule` uses just the
+rows of the channel that you name. Overlaps, and slots with no length, only count among those. If there
+are rows but none for that channel, it fails with `BadListing.channel_not_listed`, so that a misspelled
+name can't withdraw every slot. Without that column, every row is the named channel's.
+
 ## Reading schedules, and testing with revisions
 Your program provides the port `ScheduleSource`, in whatever protocol its host speaks. Its schedule
 has to name the channel that was asked for, or the read panics, and `stet check` warns of a provider
@@ -109,13 +115,14 @@ test "the schedule changes partway through the run" with crediter {
 The proofs start from the samples and schedules that you pass in, so these are up to you:
 - Check that a download is whole. CSV that was cut off in or after a row's last cell may still be
   valid. Applying it withdraws the missing rows, and may shorten a name, or read `+05:30` as `+05`.
-- Give `parse_schedule` only that channel's rows. It ignores other columns, even one named `channel`.
+- If a CSV has several channels' rows, see that its column is named exactly `channel`. One named
+  `Channel` is ignored like any other, and then every row goes to the channel that you named.
 - Finish one read of a channel before you start the next, or an older answer may undo a newer one.
 
 ## What's only tested
 - That a minute's credits are in the order watched. Generated runs are compared with a
   second-by-second model.
-- Reading slots from CSV, on generated schedules and on broken rows.
+- Reading slots from CSV, on generated schedules and listings, and on broken rows.
 - The fake source, against a model, and with tasks that use it at the same time.
 - The 60-second limit on a read, and the wording of the error messages.
 - That the two examples above run in a program that adds the package with no grants.

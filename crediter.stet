@@ -21,6 +21,7 @@ pub type Minute = terms.Minute
 pub type Slot = schedules.Slot
 pub type Schedule = schedules.Schedule
 pub type BadSchedule = schedules.BadSchedule
+pub type BadListing = schedule_csv.BadListing
 
 pub type Airing = viewing.Airing
 pub type Viewing = viewing.Viewing
@@ -83,11 +84,12 @@ pub fn refresh(edit ledger: Ledger, answer: ScheduleSource.read) -> ignorable Li
 }
 
 // Reads a channel's schedule from CSV with the columns program, start and end, and any others.
-// Times are in RFC 3339, such as 2027-01-07T20:00:00+01:00.
+// Times are in RFC 3339, such as 2027-01-07T20:00:00+01:00. If a column is named channel, only
+// this channel's rows are used, and text that only has other channels' is refused.
 pub fn parse_schedule(channel: Channel, text: Str) -> Schedule
-    fails csv.ParseError | csv.RecordError | BadSchedule {
-  // The schedule is this channel's, and has the rows that were read, no more and no fewer.
-  claim if schedule_csv.parse_slots(text) returns slots {
+    fails csv.ParseError | csv.RecordError | BadListing | BadSchedule {
+  // The schedule is this channel's, and has the slots that were read, no more and no fewer.
+  claim if schedule_csv.parse_slots(channel, text) returns slots {
     succeeds == (Schedule(channel, slots) succeeds)
       and if succeeds {
         result.channel == channel and is_permutation(result.slots, slots)
@@ -96,5 +98,5 @@ pub fn parse_schedule(channel: Channel, text: Str) -> Schedule
     fails
   }
 
-  Schedule(channel, schedule_csv.parse_slots(text))
+  Schedule(channel, schedule_csv.parse_slots(channel, text))
 }

@@ -1,9 +1,10 @@
 // Reads a channel's slots from CSV, for a ScheduleSource whose host serves that.
 
 import csv
+import format { Flat }
 import time { Timestamp }
 import ./schedule { Slot }
-import ./terms { Program, Second }
+import ./terms { Channel, Program, Second }
 
 type Name = Text where not it.is_blank(), "can't be blank"
 
@@ -13,10 +14,40 @@ type WholeSecond = Timestamp where it.to_parts().1 == 0, "must be a whole second
 data Row { program: Name, start: WholeSecond, end: WholeSecond }
 Row is csv.Csv
 
-pub fn parse_slots(text: Str) -> List<Slot> fails csv.ParseError | csv.RecordError {
-  csv.decode<Row>(text, ',').map(row => Slot {
-    program: Program(row.program),
-    start: Second.of(row.start.moment()),
-    end: Second.of(row.end.moment()),
-  })
+// A row of a listing that has a `channel` column.
+data ListedRow { channel: Name, row: Flat<Row> }
+ListedRow is csv.Csv
+
+// Why CSV whose rows may all be readable was refused.
+pub type BadListing = channel_not_listed(Channel)
+
+BadListing is Shown {
+  fn text(self) -> Text {
+    match self {
+      :channel_not_listed(channel) => "none of the rows is for the channel \"{channel}\""
+    }
+  }
+}
+
+pub fn parse_slots(channel: Channel, text: Str) -> List<Slot>
+    fails csv.ParseError | csv.RecordError | BadListing {
+  if not has_channel_column(text) { return csv.decode<Row>(text, ',').map(row => row.slot()) }
+
+  // Other channels' rows are read too, since damage to one of them casts doubt on the whole text.
+  rows = csv.decode<ListedRow>(text, ',')
+  own = rows.filter(listed => Channel(listed.channel) == channel)
+
+  // Otherwise a misspelled name would withdraw every slot.
+  if own.is_empty() and not rows.is_empty() { fail BadListing.channel_not_listed(channel) }
+  own.map(listed => listed.row.value.slot())
+}
+
+fn has_channel_column(text: Str) -> Bool { csv.named_reader(text, ',').names.has("channel") }
+
+fn Row.slot(self) -> Slot {
+  Slot {
+    program: Program(@program),
+    start: Second.of(@start.moment()),
+    end: Second.of(@end.moment()),
+  }
 }

@@ -4,16 +4,16 @@ test "columns are found by name, and times may have any offset" {
     1970-01-01T01:01:30+01:00,news,"News, then weather",1970-01-01T00:00:00.000Z
     """
 
-  expect parse_slots(text) == [Slot { program: "News, then weather", start: 0, end: 90 }]
+  expect parse_slots("one", text) == [Slot { program: "News, then weather", start: 0, end: 90 }]
 }
 
 test "a header alone is a schedule with no slots" {
-  expect parse_slots("program,start,end\n").is_empty()
+  expect parse_slots("one", "program,start,end\n").is_empty()
 }
 
 // Otherwise an empty reply or an error page would withdraw all of a channel's slots.
 test "text without the header isn't an empty schedule" {
-  expect parse_slots(each("", "\n", "Service unavailable", "program,start\n")) fails _
+  expect parse_slots("one", each("", "\n", "Service unavailable", "program,start\n")) fails _
 }
 
 test "a bad cell is refused, with its line and column" {
@@ -24,7 +24,7 @@ test "a bad cell is refused, with its line and column" {
     ("News,1970-01-01T00:00:00Z,", "end"),
   )
 
-  expect parse_slots("program,start,end\n{row}\n") fails csv.RecordError(e)
+  expect parse_slots("one", "program,start,end\n{row}\n") fails csv.RecordError(e)
     and e.line == 2
     and e.column == column
 }
@@ -32,7 +32,7 @@ test "a bad cell is refused, with its line and column" {
 // Skipping one would withdraw its slot.
 test "a broken row refuses the whole text, even after a good one" {
   good = "program,start,end\nNews,1970-01-01T00:00:00Z,1970-01-01T00:01:00Z\n"
-  expect parse_slots(good).size == 1
+  expect parse_slots("one", good).size == 1
 
   broken = each(
     "Quiz,1970-01-01T00:01:00Z",
@@ -43,10 +43,10 @@ test "a broken row refuses the whole text, even after a good one" {
     "Quiz,1970-01-01T00:01:00Z,9999-12-31T23:59:59-01:00",
   )
 
-  expect parse_slots("{good}{broken}") fails _
+  expect parse_slots("one", "{good}{broken}") fails _
 }
 
 test "a spreadsheet's byte order mark, line endings and blank rows are accepted" {
   text = "\u{feff}program,start,end\r\n,,\r\nNews,1970-01-01T00:00:00Z,1970-01-01T00:01:00Z\r\n"
-  expect parse_slots(text) == [Slot { program: "News", start: 0, end: 60 }]
+  expect parse_slots("one", text) == [Slot { program: "News", start: 0, end: 60 }]
 }
