@@ -1,4 +1,4 @@
-// Reads listings that have several channels' rows.
+// Reads listings that have several channels' rows, or were cut off.
 
 import crediter { Airing, Channel, Ledger, Minute, Program, Sample, Second, Slot, parse_schedule }
 import time
@@ -102,4 +102,40 @@ test "only a column named exactly channel picks the rows" {
   exact = each("\u{feff}channel", "\"channel\"", "\nchannel")
   expect refusal("north", "{exact},program,start,end\n{row}")
     == "none of the rows is for the channel \"north\""
+}
+
+const cut_off = "the text doesn't end in a line break, so it may have been cut off"
+
+test "a time that lost the end of its offset is refused" {
+  text = "program,start,end\nNews,2027-01-07T20:00:00+05:30,2027-01-07T20:30:00+05"
+  expect refusal("north", text + each("", ":30", ":30\r")) == cut_off
+  expect parse_schedule("north", text + each(":30\n", ":30\r\n")).slots
+    == [slot("News", "14:30:00", "15:00:00")]
+}
+
+test "a name that lost its end is refused" {
+  text = "start,end,program\n2027-01-07T20:00:00Z,2027-01-07T20:30:00Z,Ne"
+  expect refusal("north", text) == cut_off
+}
+
+test "a header with no line break is refused, and so is empty text" {
+  expect refusal("north", each("program,start,end", "program,start,end,channel", "")) == cut_off
+}
+
+test "a listing that's cut is only accepted right after a line break" {
+  var accepted = List<(Int, List<Slot>)>()
+  for size in 0..listing.size {
+    text = listing[..size]
+    if refusal("north", text) == cut_off { continue }
+    expect text.ends_with("\n")
+    accepted.push((text.count("\n"), parse_schedule("north", text).slots))
+  }
+
+  expect accepted == [(1, []), (2, [news()]), (3, [news()])]
+}
+
+test "a cut after a line break in a quoted cell is refused" {
+  text = "program,start,end,synopsis\nNews,2027-01-07T20:00:00Z,2027-01-07T20:30:00Z,\"Floods.\n"
+  expect refusal("north", text) == "a quote isn't closed, on line 2"
+  expect parse_schedule("north", "{text}Weather.\"\n").slots == [news()]
 }
