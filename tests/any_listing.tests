@@ -55,8 +55,8 @@ fn quoted_if_needed(cell: Str) -> Text {
 }
 
 // The header and then each row, with their line breaks.
-fn Listing.lines(self) -> List<Text> {
-  columns = Column.all.sorted_by(column => @ranks[Int(column)])
+fn Listing.lines(self, included: [Column]) -> List<Text> {
+  columns = included.sorted_by(column => @ranks[Int(column)])
   line_break = if @uses_crlf { "\r\n" } else { "\n" }
   var lines: List<Text> = ["{columns.map(column => column.name).join(",")}{line_break}"]
   for row in @rows() {
@@ -82,8 +82,32 @@ fn read_slots(text: Str, station: Station) -> List<Slot>? {
 }
 
 test "every channel gets all the rows listed for it, and no others" (listing: Listing) {
-  text = listing.lines().join("")
+  text = listing.lines(Column.all).join("")
   for station in Station.all {
     expect read_slots(text, station) == expected_slots(listing.rows(), station)
   }
+}
+
+// Cuts the text at every length, and reads it for north. What's left has to be refused, unless it
+// stops right after one of the lines, and then it has to give just the rows up to there.
+fn expect_only_whole_rows(listing: Listing, columns: [Column]) {
+  var whole = ""
+  for rows_kept, line in listing.lines(columns) {
+    for size in 0..line.size {
+      part = line.first_bytes(size)
+      if not part.is_empty() { expect read_slots(whole + part, :north) is none }
+    }
+
+    whole.add(line)
+    expect read_slots(whole, :north) == expected_slots(listing.rows()[..rows_kept], :north)
+  }
+}
+
+test "a cut listing never gives part of a row" (listing: Listing) {
+  expect_only_whole_rows(listing, Column.all)
+}
+
+test "a cut schedule with no channel column never gives part of a row" (listing: Listing) {
+  entries = listing.entries.map(entry => Entry { ..entry, station: :north })
+  expect_only_whole_rows(Listing { ..listing, entries }, [:program, :start, :end, :synopsis])
 }
