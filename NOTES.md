@@ -14,9 +14,6 @@
   wins, even if it was read first. The alternative is a version from the host.
 - **Can a home watch two channels at once?** We assume one receiver for each home. A second channel
   for the same home and second is refused. A home with two sets needs an id for each.
-- **Can we tell that a CSV is whole?** Not from the text, so one that's cut off may read as a shorter
-  schedule, or with a wrong last cell. Requiring a last line break would catch the wrong cell, but
-  refuse valid files. Catching both needs a row count or an end mark from the host.
 - **Is a change of order a correction?** We assume not. If a revision only swaps a minute's programs,
   and each keeps its seconds, `credits` lists them in the new order, but no correction is returned.
 
@@ -32,6 +29,7 @@
 7. A refused sample or schedule, or a failed read, leaves every credit as it was.
 8. Credits don't depend on the order in which the accepted samples and the current schedules arrived.
 9. A CSV row that's listed for one channel never gives credit to viewing of another.
+10. CSV that's cut anywhere but right after the header's or a row's line break is refused.
 
 ## Other rules
 - Ids and program names are compared exactly, with their case and spaces.

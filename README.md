@@ -53,6 +53,12 @@ rows of the channel that you name. Overlaps, and slots with no length, only coun
 are rows but none for that channel, it fails with `BadListing.channel_not_listed`, so that a misspelled
 name can't withdraw every slot. Without that column, every row is the named channel's.
 
+Text that doesn't end in a line break, LF or CRLF, may have been cut off, so it fails with
+`BadListing.no_last_line_break`, even if it's only a header. If you know that the text is whole, add
+the line break yourself. That rule can't catch every cut: **one right after a row's line break still
+reads as a shorter schedule,** and one right after the header's as a schedule with no slots. Applying
+either withdraws the missing rows.
+
 ## Reading schedules, and testing with revisions
 Your program provides the port `ScheduleSource`, in whatever protocol its host speaks. Its schedule
 has to name the channel that was asked for, or the read panics, and `stet check` warns of a provider
@@ -113,8 +119,8 @@ test "the schedule changes partway through the run" with crediter {
 - `minutes` and `report` list every minute and home with any viewing, once and in order, and no other.
 
 The proofs start from the samples and schedules that you pass in, so these are up to you:
-- Check that a download is whole. CSV that was cut off in or after a row's last cell may still be
-  valid. Applying it withdraws the missing rows, and may shorten a name, or read `+05:30` as `+05`.
+- Check that a download is whole. CSV that was cut right after a line break may read as a shorter
+  schedule.
 - If a CSV has several channels' rows, see that its column is named exactly `channel`. One named
   `Channel` is ignored like any other, and then every row goes to the channel that you named.
 - Finish one read of a channel before you start the next, or an older answer may undo a newer one.
@@ -122,7 +128,8 @@ The proofs start from the samples and schedules that you pass in, so these are u
 ## What's only tested
 - That a minute's credits are in the order watched. Generated runs are compared with a
   second-by-second model.
-- Reading slots from CSV, on generated schedules and listings, and on broken rows.
+- Reading slots from CSV, on generated schedules and listings, on those cut at every length, and on
+  broken rows.
 - The fake source, against a model, and with tasks that use it at the same time.
 - The 60-second limit on a read, and the wording of the error messages.
 - That the two examples above run in a program that adds the package with no grants.

@@ -85,7 +85,8 @@ pub fn refresh(edit ledger: Ledger, answer: ScheduleSource.read) -> ignorable Li
 
 // Reads a channel's schedule from CSV with the columns program, start and end, and any others.
 // Times are in RFC 3339, such as 2027-01-07T20:00:00+01:00. If a column is named channel, only
-// this channel's rows are used, and text that only has other channels' is refused.
+// this channel's rows are used, and text that only has other channels' is refused. Text that
+// doesn't end in a line break is refused too, since it may have been cut off.
 pub fn parse_schedule(channel: Channel, text: Str) -> Schedule
     fails csv.ParseError | csv.RecordError | BadListing | BadSchedule {
   // The schedule is this channel's, and has the slots that were read, no more and no fewer.

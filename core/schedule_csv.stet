@@ -19,11 +19,12 @@ data ListedRow { channel: Name, row: Flat<Row> }
 ListedRow is csv.Csv
 
 // Why CSV whose rows may all be readable was refused.
-pub type BadListing = channel_not_listed(Channel)
+pub type BadListing = no_last_line_break | channel_not_listed(Channel)
 
 BadListing is Shown {
   fn text(self) -> Text {
     match self {
+      :no_last_line_break => "the text doesn't end in a line break, so it may have been cut off"
       :channel_not_listed(channel) => "none of the rows is for the channel \"{channel}\""
     }
   }
@@ -31,6 +32,9 @@ BadListing is Shown {
 
 pub fn parse_slots(channel: Channel, text: Str) -> List<Slot>
     fails csv.ParseError | csv.RecordError | BadListing {
+  // A last cell that was cut off may still be readable, as +05 is. The reader itself refuses a cut
+  // after a line break that's inside quotes.
+  if not text.ends_with("\n") { fail BadListing.no_last_line_break }
   if not has_channel_column(text) { return csv.decode<Row>(text, ',').map(row => row.slot()) }
 
   // Other channels' rows are read too, since damage to one of them casts doubt on the whole text.

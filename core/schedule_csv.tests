@@ -14,7 +14,7 @@ test "a header alone is a schedule with no slots" {
 
 // Otherwise an empty reply or an error page would withdraw all of a channel's slots.
 test "text without the header isn't an empty schedule" {
-  expect parse_slots("one", "") fails _
+  expect parse_slots("one", "") fails BadListing.no_last_line_break
 
   (text, missing) =
     each(("\n", "program"), ("Service unavailable\n", "program"), ("program,start\n", "end"))

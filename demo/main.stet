@@ -6,16 +6,19 @@ import time
 
 const host: Host = "schedules.example"
 
+// The empty last line ends each text in a line break, which parse_schedule requires.
 const as_planned = """
   program,start,end
   Evening News,2027-01-07T20:00:00Z,2027-01-07T20:30:25Z
   Quiz Night,2027-01-07T20:30:25Z,2027-01-07T21:00:00Z
+
   """
 
 const as_aired = """
   program,start,end
   Evening News,2027-01-07T20:00:00Z,2027-01-07T20:31:15Z
   Quiz Night,2027-01-07T20:31:15Z,2027-01-07T21:00:00Z
+
   """
 
 // A real source would fetch the text from the host.
