@@ -115,7 +115,11 @@ test "the schedule changes partway through the run" with crediter {
 - Reading and refreshing one channel changes no other channel's credits. That rests on the answer
   naming the right channel, which is checked on every read.
 - `parse_schedule` gives the schedule the channel that you named, and exactly the slots that were read
-  from the text. Reading them is only tested.
+  from the text. If the rows have channels, those are the slots of all its own rows and no others,
+  and rows with none for it are refused. Finding the `channel` column, and reading the rows, are only
+  tested.
+- `parse_schedule` refuses all text that doesn't end in a line break. That it refuses a cut after a
+  line break inside quotes is only tested.
 - `minutes` and `report` list every minute and home with any viewing, once and in order, and no other.
 
 The proofs start from the samples and schedules that you pass in, so these are up to you:

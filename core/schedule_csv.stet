@@ -32,6 +32,25 @@ BadListing is Shown {
 
 pub fn parse_slots(channel: Channel, text: Str) -> List<Slot>
     fails csv.ParseError | csv.RecordError | BadListing {
+  spec has_last_line_break = text.bytes.last() == '\n'
+  claim (fails BadListing.no_last_line_break) == not has_last_line_break
+
+  // A channel gets every row that's listed for it, and none that's only listed for another.
+  claim if has_last_line_break and has_channel_column(text) returns true {
+    if csv.decode<ListedRow>(text, ',') returns all {
+      succeeds == (all.is_empty() or any listed in all { Channel(listed.channel) == channel })
+        and if succeeds {
+          every slot: Slot {
+            result.has(slot) == any listed in all {
+              Channel(listed.channel) == channel and listed.row.value.slot() == slot
+            }
+          }
+        }
+    } else {
+      fails
+    }
+  }
+
   // A last cell that was cut off may still be readable, as +05 is. The reader itself refuses a cut
   // after a line break that's inside quotes.
   if not text.ends_with("\n") { fail BadListing.no_last_line_break }
