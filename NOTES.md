@@ -1,21 +1,7 @@
 # Notes
 
 ## Open questions
-- **Which seconds does a sample stand for?** The spec only says that one is logged every ten
-  seconds. We take the ten seconds that start at its time, or fewer if the home's next sample comes
-  sooner. Longer gaps aren't filled in: they count as not viewed. So a receiver whose samples come 11
-  and 9 seconds apart in turn gets 57 seconds a minute. The alternative is to bridge short gaps.
-- **Who gets viewing that no slot covers?** The credits have to add up to the seconds viewed, so it's
-  credited to the channel, with no program.
-- **How much does a revision replace?** We take a schedule to be all of one channel's slots for the
-  run, so a slot that a revision leaves out has been withdrawn. If a host only serves today's slots,
-  yesterday's viewing becomes unscheduled. The alternative is for a schedule to say what span it covers.
-- **Which of two revisions is the newer?** Schedules have no version numbers, and the one applied last
-  wins, even if it was read first. The alternative is a version from the host.
-- **Can a home watch two channels at once?** We assume one receiver for each home. A second channel
-  for the same home and second is refused. A home with two sets needs an id for each.
-- **Is a change of order a correction?** We assume not. If a revision only swaps a minute's programs,
-  and each keeps its seconds, `credits` lists them in the new order, but no correction is returned.
+None.
 
 ## Rules that must always hold
 1. For every home and minute, the credits add up to exactly the seconds viewed, in whole seconds.
@@ -32,6 +18,15 @@
 10. CSV that's cut anywhere but right after the header's or a row's line break is refused.
 
 ## Other rules
+- A sample stands for the ten seconds from its time, or until the home's next sample if that's sooner.
+  Gaps aren't filled, so samples that come 11 and 9 seconds apart in turn give 57 seconds a minute.
+- Viewing that no slot covers goes to the channel, with no program.
+- A schedule replaces all of its channel's slots, so a slot that it leaves out is withdrawn. The one
+  applied last wins, even if it was read first.
+- A home has one receiver. A second channel for the same home and second is refused.
+- A change in just the order of a minute's programs is no correction, though `credits` lists them in
+  the new order.
+- A source that answers for another channel is stopped: the read panics, and nothing is applied.
 - Ids and program names are compared exactly, with their case and spaces.
 - A program is known by its channel and name. Two slots of the same name share one credit in a minute,
   so cutting a slot in two corrects nothing.
@@ -42,4 +37,5 @@
 - A schedule read may take 60 seconds. An answer that was cut short isn't applied.
 - CSV with only a header is a schedule with no slots. Text without the header is refused, and so is a
   blank program name or channel. One bad row refuses the whole text, whichever channel it's for, but
-  rows with nothing in them are skipped.
+  rows with nothing in them are skipped. An empty line counts as such a row, so a cut right after one
+  isn't noticed.
