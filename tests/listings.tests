@@ -66,6 +66,17 @@ test "a header alone has no slots for any channel, even with empty rows after it
   expect parse_schedule("east", text).slots.is_empty()
 }
 
+// Otherwise an error page that happens to say "channel" would withdraw every slot.
+test "a header with a channel column still needs the others" {
+  (header, missing) = each(("channel", "program"), ("channel,program,start", "end"))
+  expect refusal("north", "{header}\n") == "{missing}: there's no column with this name, on line 1"
+}
+
+test "empty rows among a listing's are skipped, and a row with only a channel isn't empty" {
+  expect parse_schedule("north", listing.replace("Film", "\n,,,\nFilm")).slots == [news(), quiz()]
+  expect refusal("north", "{listing},,,south\n") == "program: can't be blank, on line 5"
+}
+
 test "an unreadable row refuses the text, whichever channel it's for" {
   (good, bad, message) = each(
     ("south", "", "channel: can't be blank, on line 3"),
