@@ -4,6 +4,7 @@ pub module
 
 import csv
 import net { Host }
+import ./core/edition as editions
 import ./core/ledger as ledgers
 import ./core/schedule as schedules
 import ./core/schedule_csv
@@ -22,6 +23,10 @@ pub type Slot = schedules.Slot
 pub type Schedule = schedules.Schedule
 pub type BadSchedule = schedules.BadSchedule
 pub type BadListing = schedule_csv.BadListing
+
+pub type Span = editions.Span
+pub type Edition = editions.Edition
+pub type BadEdition = editions.BadEdition
 
 pub type Airing = viewing.Airing
 pub type Viewing = viewing.Viewing

@@ -22,7 +22,7 @@ BadSchedule is Shown {
   }
 }
 
-fn describe(slot: Slot) -> Text { "{slot.program} at {slot.start.moment()}" }
+pub fn describe(slot: Slot) -> Text { "{slot.program} at {slot.start.moment()}" }
 
 // Takes the slots in any order. Two that overlap are refused, since the seconds that they share
 // could go to either program.
