@@ -1,7 +1,7 @@
 // One numbered issue of a channel's schedule, which speaks only for its own span of time.
 
 import ./schedule as scheduling { Schedule, Slot }
-import ./terms { Second }
+import ./terms { Channel, Second }
 
 // The time from `start` up to, but not including, `end`.
 pub data Span { start: Second, end: Second }
@@ -43,4 +43,14 @@ pub fn Edition.new(take schedule: Schedule, span: Span, number: Int) -> Edition 
   }
 
   Edition { number, span, schedule }
+}
+
+pub fn Edition.channel(self) -> read Channel { @schedule.channel }
+
+// Whether both would decide a second under the same number. A repeat is no clash.
+pub fn Edition.clashes_with(self, other: Edition) -> Bool {
+  @number == other.number
+    and @span.overlaps(other.span)
+    and @channel() == other.channel()
+    and self != other
 }

@@ -37,3 +37,18 @@ test "a slot that only touches the span is refused, and named" {
   expect "{BadEdition.outside_span(stray)}"
     == "Dawn at {stray.start.moment()} is outside the edition's span"
 }
+
+test "editions clash if they differ, but share a channel, a number and a second" {
+  news = showing("News", 60, 120)
+  first = Edition(news, span(60, 120), 1)
+  expect first.clashes_with(Edition(showing("Quiz", 60, 120), span(60, 120), 1))
+  expect first.clashes_with(Edition(news, span(119, 180), 1))
+
+  // The slots differ only outside the span.
+  expect first.clashes_with(Edition(showing("News", 60, 121), span(60, 120), 1))
+
+  expect not first.clashes_with(first)
+  expect not first.clashes_with(Edition(news, span(60, 120), 2))
+  expect not first.clashes_with(Edition(Schedule("one", []), span(120, 180), 1))
+  expect not first.clashes_with(Edition(Schedule("two", []), span(60, 120), 1))
+}
