@@ -3,6 +3,7 @@
 
 import net { Host }
 import ./crediter { ScheduleSource, refresh }
+import ./core/edition as editions { Edition }
 import ./core/ledger as ledgers { Ledger, Sample }
 import ./core/schedule as schedules { Schedule, Slot }
 import ./core/terms { Channel, Home, Minute }
@@ -40,7 +41,7 @@ pub fn apply_twice(edit ledger: Ledger, schedule: Schedule, sample: Sample) -> P
 pub fn revise(edit ledger: Ledger, schedule: Schedule, home: Home, minute: Minute, airing: Airing) {
   spec before = (old ledger).credits(home, minute)
   spec start = 60 * Int(minute)
-  spec old_slots = (old ledger).slots_of(schedule.channel)
+  spec old_slots = (old ledger).plain_slots_of(schedule.channel)
   claim ledger.credits(home, minute).seconds_viewed == before.seconds_viewed
   claim if ledger.credits(home, minute).seconds_of(airing) != before.seconds_of(airing) {
     airing.channel == schedule.channel and any slot: Slot {
@@ -101,14 +102,18 @@ pub fn record_late(
   _ = ledger.record(sample) catch _ {}
 }
 
-// A home's credits don't depend on the order in which things arrived, on earlier schedules, or on
-// other homes. Nor does a program's credit depend on another channel's schedule.
+// A home's credits don't depend on the order in which things arrived, on earlier plain schedules,
+// or on other homes. Nor does a program's credit depend on another channel's schedules.
 pub proof fn history_is_ignored(a: Ledger, b: Ledger, home: Home, minute: Minute, airing: Airing) {
   require every sample: Sample {
     sample.home != home or a.has_sample(sample) == b.has_sample(sample)
   }
 
-  require a.slots_of(airing.channel) == b.slots_of(airing.channel)
+  require a.plain_slots_of(airing.channel) == b.plain_slots_of(airing.channel)
+  require every edition: Edition {
+    a.editions_of(airing.channel).has(edition) == b.editions_of(airing.channel).has(edition)
+  }
+
   claim a.credits(home, minute).seconds_of(airing) == b.credits(home, minute).seconds_of(airing)
 
   prove every second: Int {

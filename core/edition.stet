@@ -54,3 +54,8 @@ pub fn Edition.clashes_with(self, other: Edition) -> Bool {
     and @channel() == other.channel()
     and self != other
 }
+
+// A second is decided by the highest-numbered edition whose span has it.
+pub spec fn deciding(editions: [Edition], second: Int) -> Edition? {
+  editions.filter(edition => edition.span.covers(second)).max_by(edition => edition.number)
+}

@@ -3,9 +3,11 @@
 
 part meaning, revisions
 
+import ./edition as editing { Edition }
 import ./receiver_log { Reading, ReceiverLog, sample_seconds }
 import ./schedule as scheduling { Schedule, Slot, has_changed_slot }
 import ./terms { Channel, Home, Minute, Second }
+import ./timeline as timing { Timeline }
 import ./viewing as crediting { Airing, Viewing, credit }
 
 // The home's receiver heard this channel's identifier at this time.
@@ -22,8 +24,8 @@ Conflict is Shown {
 
 // A sample that runs into the next minute is in both minutes' logs, so that a minute's credits only
 // depend on its own log.
-pub type Ledger { logs: Map<Minute, Map<Home, ReceiverLog>>, schedules: Map<Channel, Schedule> }
-  claim every channel, schedule in @schedules { schedule.channel == channel }
+pub type Ledger { logs: Map<Minute, Map<Home, ReceiverLog>>, timelines: Map<Channel, Timeline> }
+  claim every channel, timeline in @timelines { timeline.plain.channel == channel }
   claim every _, homes in @logs {
     not homes.is_empty() and every _, log in homes { not log.readings.is_empty() }
   }
@@ -49,9 +51,11 @@ fn log_of(
 
 pub fn Ledger.new() -> Ledger {
   claim every sample: Sample { not result.has_sample(sample) }
-  claim every channel: Channel { result.slots_of(channel).is_empty() }
+  claim every channel: Channel {
+    result.plain_slots_of(channel).is_empty() and result.editions_of(channel).is_empty()
+  }
 
-  Ledger { logs: Map(), schedules: Map() }
+  Ledger { logs: Map(), timelines: Map() }
 }
 
 // Adds a sample, and returns the one or two minutes that it falls in, whose credits it may have
@@ -68,7 +72,7 @@ pub fn Ledger.record(edit self, sample: Sample) -> ignorable List<Minute> fails 
   }
 
   claim if fails or (old self).has_sample(sample) { identical(self, old self) }
-  claim identical(@schedules, old @schedules)
+  claim identical(@timelines, old @timelines)
   claim if succeeds {
     every other: Sample {
       @has_sample(other) == (other == sample or (old self).has_sample(other))
@@ -123,7 +127,7 @@ pub fn Ledger.credits(self, home: Home, minute: Minute) -> Viewing {
     credit_has_a_source(self, home, minute, airing)
   }
 
-  credit(home, minute, log_of(@logs, home, minute), @schedules)
+  credit(home, minute, log_of(@logs, home, minute), @timelines)
 }
 
 // Returns the minutes in which anyone was viewing, earliest first.
@@ -167,7 +171,7 @@ pub spec fn Ledger.seconds_watching(self, home: Home, minute: Minute, airing: Ai
   crediting.seconds_watching(
     airing,
     log_of(@logs, home, minute),
-    @schedules,
+    @timelines,
     minute.start(),
     minute.end(),
   )
@@ -194,9 +198,8 @@ pub spec fn Ledger.could_have_watched(self, home: Home, minute: Minute, airing: 
     reaches(at, minute) and @has_sample(Sample { home, at, channel: airing.channel })
   }
 
-  was_aired = airing.program is none or any slot in @slots_of(airing.channel) {
-    airing.program == slot.program and slot.overlaps(minute.start(), minute.end())
-  }
+  was_aired = airing.program is none
+    or any second in minute.start()..minute.end() { @was_on_air(airing, second) }
 
   was_heard and was_aired
 }
@@ -229,7 +232,7 @@ proof fn credit_has_a_source(ledger: Ledger, home: Home, minute: Minute, airing:
 
   log = log_of(ledger.logs, home, minute)
   seconds = range_list(minute.start(), minute.end())
-  if seconds.first_where(second => crediting.watched_at(log, ledger.schedules, second) == airing)
+  if seconds.first_where(second => crediting.watched_at(log, ledger.timelines, second) == airing)
       is some(second) {
     prove minute.start() <= second < minute.end() and log.channel_at(second) == airing.channel
     if log.readings.first_where(reading => reading.channel == airing.channel) is some(reading) {

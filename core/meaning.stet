@@ -17,7 +17,7 @@ pub proof fn credits_follow_samples_and_slots(
 
   log = log_of(ledger.logs, home, minute)
   prove every second in minute.start()..minute.end() {
-    (crediting.watched_at(log, ledger.schedules, second) == airing)
+    (crediting.watched_at(log, ledger.timelines, second) == airing)
       == (ledger.was_tuned_to(home, airing.channel, second) and ledger.was_on_air(airing, second))
   } by {
     log_follows_samples(ledger, home, minute, airing.channel, second)
@@ -63,10 +63,18 @@ pub spec fn Ledger.is_recent(self, sample: Sample, home: Home, second: Int) -> B
 // An airing with no program is on air whenever its channel has no slot.
 pub spec fn Ledger.was_on_air(self, airing: Airing, second: Int) -> Bool {
   match airing.program {
-    some(program) => any slot in @slots_of(airing.channel) {
+    some(program) => any slot in @slots_at(airing.channel, second) {
       slot.program == program and slot.covers(second)
     }
-    none => every slot in @slots_of(airing.channel) { not slot.covers(second) }
+    none => every slot in @slots_at(airing.channel, second) { not slot.covers(second) }
+  }
+}
+
+// The slots that count at this second are the deciding edition's, or else the plain schedule's.
+pub spec fn Ledger.slots_at(self, channel: Channel, second: Int) -> [Slot] {
+  match editing.deciding(@editions_of(channel), second) {
+    some(edition) => edition.schedule.slots
+    none => @plain_slots_of(channel)
   }
 }
 

@@ -5,11 +5,11 @@ part of ledger
 // One home's minute, before and after a revision changed its credits.
 pub data Correction { before: Viewing, after: Viewing }
 
-// Replaces all of a channel's slots, and returns a correction for each home and minute whose
-// credits changed, by minute and then by home.
+// Replaces the channel's plain schedule, which counts wherever no edition does. Returns a
+// correction for each home and minute whose credits changed, by minute and then by home.
 pub fn Ledger.apply(edit self, schedule: Schedule) -> ignorable List<Correction> {
   claim @is_revision_of(old self, schedule)
-  claim if (old @schedules).get(schedule.channel) == schedule {
+  claim if (old @timelines).get(schedule.channel)?.plain == schedule {
     result.is_empty() and identical(self, old self)
   }
 
@@ -17,12 +17,12 @@ pub fn Ledger.apply(edit self, schedule: Schedule) -> ignorable List<Correction>
   claim reports_only_changes(result, old self, self, schedule)
   claim are_by_minute_and_home(result)
 
-  if @schedules.get(schedule.channel) == schedule { return [] }
+  if @timelines.get(schedule.channel)?.plain == schedule { return [] }
 
   spec unrevised = self
   touched = @touched_by(schedule)
   earlier = touched.map(((minute, home)) => @credits(home, minute))
-  @schedules[schedule.channel] = schedule
+  @timelines.get_or_insert(schedule.channel, Timeline(schedule.channel)).replace_plain(schedule)
   proof untouched_minutes_stay(unrevised, self, schedule)
 
   // Each touched minute was credited before the schedule was replaced.
@@ -43,7 +43,7 @@ fn Ledger.touched_by(self, revised: Schedule) -> List<(Minute, Home)> {
 
   claim result.strictly_sorted((a, b) => a < b)
 
-  current = @schedules.get(revised.channel) else Schedule.empty(revised.channel)
+  current = @timelines.get(revised.channel)?.plain else Schedule.empty(revised.channel)
   var touched = List<(Minute, Home)>()
   for minute, homes in @logs {
     invariant every home: Home {
@@ -158,18 +158,27 @@ pub spec fn Ledger.credits_alike(self, other: Ledger, home: Home, minute: Minute
   }
 }
 
-// Whether this is the other ledger, with one channel's schedule replaced.
+// Whether this is the other ledger, with one channel's plain schedule replaced.
 pub spec fn Ledger.is_revision_of(self, other: Ledger, schedule: Schedule) -> Bool {
   identical(@logs, other.logs) and every channel: Channel {
-    @schedules.get(channel)
-      == if channel == schedule.channel { some(schedule) } else { other.schedules.get(channel) }
+    @editions_of(channel) == other.editions_of(channel)
+      and if channel == schedule.channel {
+        @timelines.get(channel)?.plain == schedule
+      } else {
+        @timelines.get(channel) == other.timelines.get(channel)
+      }
   }
 }
 
 // Whether the home heard the schedule's channel in this minute, and a slot there would change.
 pub spec fn Ledger.is_touched(self, revised: Schedule, home: Home, minute: Minute) -> Bool {
   log_of(@logs, home, minute).has_heard(revised.channel)
-    and has_changed_slot(@slots_of(revised.channel), revised.slots, minute.start(), minute.end())
+    and has_changed_slot(
+      @plain_slots_of(revised.channel),
+      revised.slots,
+      minute.start(),
+      minute.end(),
+    )
 }
 
 // Whether the correction is a real change, to this ledger's credits for the same home and minute.
@@ -187,8 +196,12 @@ pub spec fn has_correction(corrections: [Correction], home: Home, minute: Minute
   }
 }
 
-pub spec fn Ledger.slots_of(self, channel: Channel) -> [Slot] {
-  if @schedules.get(channel) is some(schedule) { schedule.slots } else { [] }
+pub spec fn Ledger.plain_slots_of(self, channel: Channel) -> [Slot] {
+  if @timelines.get(channel) is some(timeline) { timeline.plain.slots } else { [] }
+}
+
+pub spec fn Ledger.editions_of(self, channel: Channel) -> [Edition] {
+  if @timelines.get(channel) is some(timeline) { timeline.editions } else { [] }
 }
 
 // In a minute that a revision doesn't touch, each second goes to the same program as before.
@@ -218,8 +231,8 @@ proof fn untouched_minute_stays(
     log = log_of(revised.logs, home, minute)
 
     prove every second in minute.start()..minute.end() {
-      crediting.watched_at(log, revised.schedules, second)
-        == crediting.watched_at(log, unrevised.schedules, second)
+      crediting.watched_at(log, revised.timelines, second)
+        == crediting.watched_at(log, unrevised.timelines, second)
     }
   }
 }

@@ -56,8 +56,17 @@ fn Timeline.decider_from(self, start: Int, end: Int) -> (Size?, Int) {
 // which is `end` at the latest.
 pub fn Timeline.on_air(self, start: Int, end: Int) -> (Program?, Int) {
   require start < end
+  claim start < result.1 <= end
+  claim every second in start..result.1 { @program_at(second) == result.0 }
 
   (decider, until) = @decider_from(start, end)
   at = decider else return @plain.on_air(start, until)
   @editions[at].schedule.on_air(start, until)
+}
+
+pub spec fn Timeline.program_at(self, second: Int) -> Program? {
+  match editing.deciding(@editions, second) {
+    some(edition) => edition.schedule.program_at(second)
+    none => @plain.program_at(second)
+  }
 }

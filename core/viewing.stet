@@ -2,10 +2,10 @@
 
 import maps
 import ./receiver_log { ReceiverLog }
-import ./schedule { Schedule }
 import ./terms { Channel, Home, Minute, Program }
+import ./timeline as timing { Timeline }
 
-// What a second is credited to. There's no program if the channel's schedule has no slot for it.
+// What a second is credited to. There's no program if the schedule that counts has no slot for it.
 pub data Airing { channel: Channel, program: Program? }
 
 // One home's minute. `credits` has the seconds of each airing that it watched, in the order seen.
@@ -31,7 +31,7 @@ pub fn credit(
   home: Home,
   minute: Minute,
   log: ReceiverLog,
-  schedules: Map<Channel, Schedule>,
+  timelines: Map<Channel, Timeline>,
 ) -> Viewing {
   claim result.home == home and result.minute == minute
   claim result.adds_up() and 0 <= result.seconds_viewed <= 60
@@ -39,7 +39,7 @@ pub fn credit(
   claim every _, seconds in result.credits { seconds > 0 }
   claim every airing: Airing {
     result.seconds_of(airing)
-      == seconds_watching(airing, log, schedules, minute.start(), minute.end())
+      == seconds_watching(airing, log, timelines, minute.start(), minute.end())
   }
 
   var credits = Map<Airing, Int>(), viewed = 0, second = minute.start()
@@ -51,11 +51,11 @@ pub fn credit(
     invariant maps.sum(credits, seconds => seconds) == viewed  // This is the sum rule.
     invariant every airing: Airing {
       (credits.get(airing) else 0)
-        == seconds_watching(airing, log, schedules, minute.start(), second)
+        == seconds_watching(airing, log, timelines, minute.start(), second)
     }
 
-    (watched, until) = watched_from(second, minute.end(), log, schedules)
-    proof add_stretch(watched, log, schedules, minute.start(), second, until)
+    (watched, until) = watched_from(second, minute.end(), log, timelines)
+    proof add_stretch(watched, log, timelines, minute.start(), second, until)
     if watched is some(airing) {
       credits.get_or_insert(airing, 0) += until - second
       viewed += until - second
@@ -72,16 +72,16 @@ fn watched_from(
   start: Int,
   end: Int,
   log: ReceiverLog,
-  schedules: Map<Channel, Schedule>,
+  timelines: Map<Channel, Timeline>,
 ) -> (Airing?, Int) {
   require start < end
   claim start < result.1 <= end
-  claim every second in start..result.1 { watched_at(log, schedules, second) == result.0 }
+  claim every second in start..result.1 { watched_at(log, timelines, second) == result.0 }
 
   (tuned, tuned_until) = log.tuned_to(start, end)
   channel = tuned else return (none, tuned_until)
-  schedule = schedules.get(channel) else return (Airing { channel, program: none }, tuned_until)
-  (program, until) = schedule.on_air(start, tuned_until)
+  timeline = timelines.get(channel) else return (Airing { channel, program: none }, tuned_until)
+  (program, until) = timeline.on_air(start, tuned_until)
   (Airing { channel, program }, until)
 }
 
@@ -89,11 +89,11 @@ fn watched_from(
 
 pub spec fn watched_at(
   log: ReceiverLog,
-  schedules: Map<Channel, Schedule>,
+  timelines: Map<Channel, Timeline>,
   second: Int,
 ) -> Airing? {
   channel = try log.channel_at(second)
-  Airing { channel, program: schedules.get(channel)?.program_at(second) }
+  Airing { channel, program: timelines.get(channel)?.program_at(second) }
 }
 
 pub spec fn seconds_viewed(log: ReceiverLog, start: Int, end: Int) -> Int {
@@ -103,32 +103,32 @@ pub spec fn seconds_viewed(log: ReceiverLog, start: Int, end: Int) -> Int {
 pub spec fn seconds_watching(
   airing: Airing,
   log: ReceiverLog,
-  schedules: Map<Channel, Schedule>,
+  timelines: Map<Channel, Timeline>,
   start: Int,
   end: Int,
 ) -> Int {
-  range_list(start, end).count(second => watched_at(log, schedules, second) == airing)
+  range_list(start, end).count(second => watched_at(log, timelines, second) == airing)
 }
 
 // Crediting a stretch at once is the same as crediting each of its seconds.
 proof fn add_stretch(
   watched: Airing?,
   log: ReceiverLog,
-  schedules: Map<Channel, Schedule>,
+  timelines: Map<Channel, Timeline>,
   start: Int,
   from: Int,
   to: Int,
 ) {
   require start <= from <= to
-  require every second in from..to { watched_at(log, schedules, second) == watched }
+  require every second in from..to { watched_at(log, timelines, second) == watched }
   decreases to - from
   claim seconds_viewed(log, start, to)
     == seconds_viewed(log, start, from) + if watched is none { 0 } else { to - from }
   claim every airing: Airing {
-    seconds_watching(airing, log, schedules, start, to)
-      == seconds_watching(airing, log, schedules, start, from)
+    seconds_watching(airing, log, timelines, start, to)
+      == seconds_watching(airing, log, timelines, start, from)
         + if watched == airing { to - from } else { 0 }
   }
 
-  if from < to { add_stretch(watched, log, schedules, start, from, to - 1) }
+  if from < to { add_stretch(watched, log, timelines, start, from, to - 1) }
 }

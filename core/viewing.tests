@@ -1,5 +1,5 @@
 import ./receiver_log { Reading }
-import ./schedule { Slot }
+import ./schedule { Schedule, Slot }
 import ./terms { Second }
 
 const news = Airing { channel: "one", program: Program("News") }
@@ -16,7 +16,9 @@ fn credit_minute(readings: [(Int, Str)]) -> Viewing {
     Slot { program: "News", start: 0, end: 85 },
     Slot { program: "Quiz", start: 85, end: 600 },
   ]
-  credit("ann", 1, log, Map.of_pairs([(Channel("one"), Schedule("one", slots))]))
+  var timeline = Timeline("one")
+  timeline.replace_plain(Schedule("one", slots))
+  credit("ann", 1, log, Map.of_pairs([(Channel("one"), timeline)]))
 }
 
 test "a minute that straddles a program change is split by the seconds on each side" {
