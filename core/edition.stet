@@ -22,12 +22,12 @@ pub type Edition {
 
 Edition is Equal
 
-pub type BadEdition = no_length(Span) | outside_span(Slot)
+pub type BadEdition = empty_span(Span) | outside_span(Slot)
 
 BadEdition is Shown {
   fn text(self) -> Text {
     match self {
-      :no_length(span) =>
+      :empty_span(span) =>
         "the edition's span from {span.start.moment()} doesn't end after it starts"
       :outside_span(slot) => "{scheduling.describe(slot)} is outside the edition's span"
     }
@@ -36,7 +36,7 @@ BadEdition is Shown {
 
 // A slot that's wholly outside the span is refused, since that's likely the wrong day's listing.
 pub fn Edition.new(take schedule: Schedule, span: Span, number: Int) -> Edition fails BadEdition {
-  if span.end <= span.start { fail :no_length(span) }
+  if span.end <= span.start { fail :empty_span(span) }
   if schedule.slots.first_where(slot => slot.end <= span.start or span.end <= slot.start)
       is some(stray) {
     fail :outside_span(stray)

@@ -13,8 +13,8 @@ test "spans overlap just when they have a second in common" {
 }
 
 test "an edition's span has to end after it starts" {
-  expect Edition(Schedule("one", []), span(60, each(60, 59)), 1) fails :no_length(_)
-  expect "{BadEdition.no_length(span(60, 60))}"
+  expect Edition(Schedule("one", []), span(60, each(60, 59)), 1) fails :empty_span(_)
+  expect "{BadEdition.empty_span(span(60, 60))}"
     == "the edition's span from 1970-01-01T00:01:00.000Z doesn't end after it starts"
 }
 

@@ -1,9 +1,9 @@
 // Holds a run's samples and schedules. Credits are worked out from those when they're asked for, so
 // they can't go stale, and don't depend on the order in which things arrived.
 
-part meaning, revisions
+part meaning, revisions, reissues
 
-import ./edition as editing { Edition }
+import ./edition as editing { Edition, Span }
 import ./receiver_log { Reading, ReceiverLog, sample_seconds }
 import ./schedule as scheduling { Schedule, Slot, has_changed_slot }
 import ./terms { Channel, Home, Minute, Second }

@@ -21,8 +21,11 @@ pub fn Timeline.new(channel: Channel) -> Timeline {
 
 pub fn Timeline.replace_plain(edit self, take schedule: Schedule) { @plain = schedule }
 
-// The edition takes over each part of its span that no higher one decides.
+// The edition takes over each part of its span that no higher one decides. A repeat changes
+// nothing.
 pub fn Timeline.add(edit self, take edition: Edition) {
+  if @editions.has(edition) { return }
+
   cut_at(edit @handovers, edition.span.start)
   cut_at(edit @handovers, edition.span.end)
   for edit handover in @handovers {
