@@ -9,6 +9,7 @@ import ./core/ledger as ledgers
 import ./core/schedule as schedules
 import ./core/schedule_csv
 import ./core/terms
+import ./core/timeline
 import ./core/viewing
 
 must only panic explicitly
@@ -27,6 +28,7 @@ pub type BadListing = schedule_csv.BadListing
 pub type Span = editions.Span
 pub type Edition = editions.Edition
 pub type BadEdition = editions.BadEdition
+pub type Stretch = timeline.Stretch
 
 pub type Airing = viewing.Airing
 pub type Viewing = viewing.Viewing

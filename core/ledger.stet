@@ -7,7 +7,7 @@ import ./edition as editing { Edition, Span }
 import ./receiver_log { Reading, ReceiverLog, sample_seconds }
 import ./schedule as scheduling { Schedule, Slot, has_changed_slot }
 import ./terms { Channel, Home, Minute, Second }
-import ./timeline as timing { Timeline }
+import ./timeline as timing { Stretch, Timeline }
 import ./viewing as crediting { Airing, Viewing, credit }
 
 // The home's receiver heard this channel's identifier at this time.

@@ -36,6 +36,12 @@ pub fn Ledger.apply_editions(edit self, editions: [Edition]) -> ignorable List<C
   @corrections_to(earlier)
 }
 
+// Says which edition decides each part of the span, and where there's none, in order of time.
+pub fn Ledger.stretches(self, channel: Channel, span: Span) -> List<Stretch> {
+  timeline = @timelines.get(channel) else return Timeline(channel).stretches(span)
+  timeline.stretches(span)
+}
+
 fn Ledger.would_clash(self, edition: Edition, others: [Edition]) -> Bool {
   others.any(other => edition.clashes_with(other))
     or @accepted_for(edition.channel()).any(other => edition.clashes_with(other))

@@ -1,6 +1,6 @@
 // One channel's editions, laid over its plain schedule, and which of them decides each second.
 
-import ./edition as editing { Edition }
+import ./edition as editing { Edition, Span }
 import ./schedule as scheduling { Schedule }
 import ./terms { Channel, Program, Second }
 
@@ -14,6 +14,9 @@ pub type Timeline {
 
 // From `at` until the next handover, the edition at this position decides, or else none does.
 data Handover { at: Second, decider: Size? }
+
+// From `start` up to `end`, an edition with this number decides, or else none does.
+pub data Stretch { start: Second, end: Second, number: Int? }
 
 pub fn Timeline.new(channel: Channel) -> Timeline {
   Timeline { plain: Schedule.empty(channel), editions: [], handovers: [] }
@@ -65,6 +68,27 @@ pub fn Timeline.on_air(self, start: Int, end: Int) -> (Program?, Int) {
   (decider, until) = @decider_from(start, end)
   at = decider else return @plain.on_air(start, until)
   @editions[at].schedule.on_air(start, until)
+}
+
+// Covers the span with stretches, in order of time. Neighbors with the same number are joined.
+pub fn Timeline.stretches(self, span: Span) -> List<Stretch> {
+  var stretches = List<Stretch>(), start = span.start
+  while start < span.end {
+    decreases Int(span.end) - Int(start)
+
+    (decider, until) = @decider_from(Int(start), Int(span.end))
+    number = decider.map(at => @editions[at].number)
+    end = Second(until)
+    if edit stretches.last() is some(last) and last.number == number {
+      last.end = end
+    } else {
+      stretches.push(Stretch { start, end, number })
+    }
+
+    start = end
+  }
+
+  stretches
 }
 
 pub spec fn Timeline.program_at(self, second: Int) -> Program? {

@@ -1,6 +1,6 @@
 // Applies a day's plan, log and patch, as an analyst would.
 
-import crediter { Clash, Edition, Sample, Schedule, Span, parse_schedule }
+import crediter { Clash, Edition, Sample, Schedule, Span, Stretch, parse_schedule }
 import ./evening {
   after_all_three, altered_plan, as_planned, at, corrected, credits, describe, edition,
   ledger_after, log, patch, patch_over_plan, plan, slot, span, the_day,
@@ -14,6 +14,9 @@ test "tomorrow's plan leaves today's credits alone, and may have the same number
   expect ledger.apply_edition(edition(1, tomorrow, [slot("Film", "20:00:00", "22:00:00", 8)]))
     .is_empty()
   expect credits(ledger) == as_planned
+
+  (start, end) = (at("12:00:00"), at("12:00:00", 8))
+  expect ledger.stretches("north", Span { start, end }) == [Stretch { start, end, number: 1 }]
 }
 
 test "a patch counts inside its span, and a lower log only around it" {
@@ -113,4 +116,35 @@ test "a span may cover all of time, or a single second at either end of a minute
     edition(1, span("20:02:00", "20:02:01"), []),
     edition(1, span("20:00:59", "20:01:00"), []),
   ])) == ["20:00:00 News 59, none 1", "20:02:00 none 1, Quiz 59"]
+}
+
+fn stretch(start: Str, end: Str, number: Int?) -> Stretch {
+  Stretch { start: at(start), end: at(end), number }
+}
+
+test "stretches say which edition counts, and where there's none" {
+  var ledger = ledger_after([plan(), log(), patch()])
+
+  // A plain schedule is no edition.
+  ledger.apply(Schedule(each("north", "south"), [slot("Sport", "05:30:00", "21:00:00")]))
+
+  expect ledger.stretches("north", span("05:00:00", "21:00:00")) == [
+    stretch("05:00:00", "06:00:00", none),
+    stretch("06:00:00", "20:01:00", 2),
+    stretch("20:01:00", "20:02:30", 3),
+    stretch("20:02:30", "21:00:00", 2),
+  ]
+  expect ledger.stretches("south", span("05:00:00", "21:00:00"))
+    == [stretch("05:00:00", "21:00:00", none)]
+}
+
+test "a hidden edition doesn't break a stretch" {
+  ledger = ledger_after([edition(1, span("20:00:00", "20:30:00"), []), log()])
+  expect ledger.stretches("north", span("19:00:00", "21:00:00"))
+    == [stretch("19:00:00", "21:00:00", 2)]
+}
+
+test "a span with no length has no stretches" {
+  no_length = span("20:00:00", each("20:00:00", "19:59:59"))
+  expect ledger_after([plan()]).stretches(each("north", "south"), no_length).is_empty()
 }
