@@ -2,7 +2,8 @@
 // from the spec and NOTES.md, and calls none of the package's functions.
 
 import crediter {
-  Airing, Channel, Home, Ledger, Minute, Program, Sample, Schedule, Second, Slot, Viewing,
+  Airing, Channel, Correction, Edition, Home, Ledger, Minute, Program, Sample, Schedule, Second,
+  Slot, Span, Stretch, Viewing,
 }
 
 // The world is small, so that steps often meet. It starts before 1970, where division rounds the
@@ -14,16 +15,42 @@ type Time = Int where -90 <= it <= 100
 type Length = Int where 1 <= it <= 80
 type Burst = Int where 1 <= it <= 8
 type Interval = Int where 8 <= it <= 12
+type Number = Int where -2 <= it <= 3
 
 // A piece with no show is a gap in the schedule.
 data Piece { show: Show?, length: Length }
+
+// An edition, whose pieces are laid out from `first`. Those that miss its span are left out.
+data Draft {
+  station: Station,
+  number: Number,
+  start: Time,
+  length: Length,
+  first: Time,
+  pieces: List<Piece>,
+}
 
 type Step =
   | watch(Person, Station, Time, Burst, Interval)
   | publish(Station, Time, List<Piece>)
   | rename(Station, Time, Show)
+  | issue(Draft)
+  | answer(List<Draft>)
+  | resend(Station, Draft?)
 
-type Model { samples: List<Sample> = [], slots: Map<Channel, List<Slot>> = Map() }
+data Issue { channel: Channel, number: Int, start: Int, end: Int, slots: List<Slot> }
+
+type Model {
+  samples: List<Sample> = [],
+  slots: Map<Channel, List<Slot>> = Map(),
+  issues: List<Issue> = [],
+}
+
+fn Model.decider(self, channel: Channel, second: Int) -> Issue? {
+  @issues
+    .filter(issue => issue.channel == channel and issue.start <= second < issue.end)
+    .max_by(issue => issue.number)
+}
 
 fn Model.viewing(self, home: Home, minute: Int) -> Viewing {
   own = @samples.filter(sample => sample.home == home)
@@ -34,7 +61,7 @@ fn Model.viewing(self, home: Home, minute: Int) -> Viewing {
     if second - Int(latest.at) >= 10 { continue }
 
     var program: Program? = none
-    for slot in @slots_of(latest.channel) {
+    for slot in @decider(latest.channel, second)?.slots else @slots_of(latest.channel) {
       if Int(slot.start) <= second < Int(slot.end) { program = slot.program }
     }
 
@@ -78,6 +105,19 @@ fn record(edit ledger: Ledger, edit model: Model, sample: Sample) {
   }
 }
 
+fn expect_corrections(corrections: [Correction], earlier: [Viewing], model: Model) {
+  var expected = List<Correction>()
+  for at, after in model.everything() {
+    if after != earlier[at] { expected.push(Correction { before: earlier[at], after }) }
+  }
+
+  expect corrections == expected
+  for at, correction in corrections {
+    expect_same(correction.before, expected[at].before)
+    expect_same(correction.after, expected[at].after)
+  }
+}
+
 fn apply(edit ledger: Ledger, edit model: Model, channel: Channel, slots: [Slot]) {
   old_slots = model.slots_of(channel)
   changed =
@@ -85,18 +125,9 @@ fn apply(edit ledger: Ledger, edit model: Model, channel: Channel, slots: [Slot]
   earlier = model.everything()
   model.slots[channel] = slots
 
-  var expected = List<crediter.Correction>()
-  for at, after in model.everything() {
-    if after != earlier[at] {
-      expected.push(crediter.Correction { before: earlier[at], after })
-    }
-  }
-
   corrections = ledger.apply(Schedule(channel, slots.reversed()))
-  expect corrections == expected
-  for at, correction in corrections {
-    expect_same(correction.before, expected[at].before)
-    expect_same(correction.after, expected[at].after)
+  expect_corrections(corrections, earlier, model)
+  for correction in corrections {
     start = Int(correction.after.minute) * 60
     expect changed.any(slot => Int(slot.start) < start + 60 and start < Int(slot.end))
   }
@@ -115,7 +146,62 @@ fn lay_out(first: Time, pieces: [Piece]) -> List<Slot> {
   slots
 }
 
-test "any run of samples and revisions is credited as the model says" (steps: List<Step>) {
+fn Draft.issue(self) -> Issue {
+  (start, end) = (Int(@start), @start + @length)
+  slots = lay_out(@first, @pieces).filter(slot => Int(slot.start) < end and start < Int(slot.end))
+  Issue { channel: Channel(@station.name), number: @number, start, end, slots }
+}
+
+fn Issue.edition(self) -> Edition {
+  Edition(
+    Schedule(@channel, @slots.reversed()),
+    Span { start: Second(@start), end: Second(@end) },
+    @number,
+  )
+}
+
+fn clash(a: Issue, b: Issue) -> Bool {
+  a != b and a.channel == b.channel and a.number == b.number and a.start < b.end and b.start < a.end
+}
+
+fn apply_issues(edit ledger: Ledger, edit model: Model, issues: [Issue]) {
+  editions = issues.map(issue => issue.edition())
+  all = model.issues + issues
+  if issues.first_where(issue => all.any(other => clash(issue, other))) is some(refused) {
+    expect ledger.apply_editions(editions) fails crediter.Clash {
+      channel: refused.channel,
+      number: refused.number,
+    }
+
+    return
+  }
+
+  earlier = model.everything()
+  for issue in issues { model.issues.push_unique(issue) }
+  expect_corrections(ledger.apply_editions(editions), earlier, model)
+}
+
+fn Model.stretches(self, channel: Channel, start: Int, end: Int) -> List<Stretch> {
+  var stretches = List<Stretch>()
+  for second in start..end {
+    number = @decider(channel, second)?.number
+    from = if stretches.last() is some(last) and last.number == number {
+      stretches.remove(stretches.size - 1).start
+    } else {
+      Second(second)
+    }
+
+    stretches.push(Stretch { start: from, end: Second(second + 1), number })
+  }
+
+  stretches
+}
+
+test "any run of samples, revisions and editions is credited as the model says" (
+  steps: List<Step>,
+  from: Time,
+  to: Time,
+) {
   var ledger = Ledger(), model = Model {}
   for step in steps {
     match step {
@@ -138,6 +224,21 @@ test "any run of samples and revisions is credited as the model says" (steps: Li
 
         apply(edit ledger, edit model, Channel(station.name), slots)
       }
+      :issue(draft) => apply_issues(edit ledger, edit model, [draft.issue()])
+      :answer(drafts) => apply_issues(edit ledger, edit model, drafts.map(draft => draft.issue()))
+      :resend(station, added) => {
+        var issues = model.issues.filter(issue => issue.channel == Channel(station.name)).reversed()
+        if added is some(draft) { issues += [draft.issue(), draft.issue()] }
+        apply_issues(edit ledger, edit model, issues)
+      }
+    }
+  }
+
+  for station in Station.all {
+    channel = Channel(station.name)
+    for (start, end) in [(-100, 200), (Int(from), Int(to))] {
+      expect ledger.stretches(channel, Span { start: Second(start), end: Second(end) })
+        == model.stretches(channel, start, end)
     }
   }
 
