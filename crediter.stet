@@ -4,7 +4,7 @@ pub module
 
 import csv
 import net { Host }
-import ./core/edition as editions
+import ./core/edition as editing
 import ./core/ledger as ledgers
 import ./core/schedule as schedules
 import ./core/schedule_csv
@@ -25,9 +25,9 @@ pub type Schedule = schedules.Schedule
 pub type BadSchedule = schedules.BadSchedule
 pub type BadListing = schedule_csv.BadListing
 
-pub type Span = editions.Span
-pub type Edition = editions.Edition
-pub type BadEdition = editions.BadEdition
+pub type Span = editing.Span
+pub type Edition = editing.Edition
+pub type BadEdition = editing.BadEdition
 pub type Stretch = timeline.Stretch
 
 pub type Airing = viewing.Airing
@@ -47,6 +47,18 @@ pub port ScheduleSource {
     // `refresh` goes by the channel that the schedule names, so a provider that names another one
     // panics. If the name comes from the host, compare it first, and return `failed`.
     guarded claim if result is :found(schedule) { schedule.channel == channel }
+}
+
+// Where editions come from. A program that only reads plain schedules needn't provide this.
+pub port EditionSource {
+  // Returns the channel's editions that overlap the span, each one whole, in any order. There may
+  // be none.
+  read(host: Host, channel: Channel, span: Span) dials host within 60s
+    -> found(List<Edition>) | unknown_channel | failed(Text)
+    // As with a ScheduleSource, a provider that names another channel panics.
+    guarded claim if result is :found(editions) {
+      editions.all(edition => edition.schedule.channel == channel)
+    }
 }
 
 // `failed` has the provider's reason. `no_answer` means that the read timed out, was canceled or
@@ -88,6 +100,20 @@ pub fn refresh(edit ledger: Ledger, answer: ScheduleSource.read) -> ignorable Li
     :failed(reason) => fail :failed(reason)
     // An answer that was cut short may lack slots, and applying it would withdraw them.
     :timed_out | :canceled | :malformed | :cut_short(_) => fail :no_answer
+  }
+}
+
+// Applies what a read of editions returned, as one step. If any of them clashes, none is applied.
+pub fn refresh_editions(
+  edit ledger: Ledger,
+  answer: EditionSource.read,
+) -> ignorable List<Correction> fails ReadError | Clash {
+  match answer {
+    :found(editions) => ledger.apply_editions(editions)
+    :unknown_channel => fail ReadError.unknown_channel
+    :failed(reason) => fail ReadError.failed(reason)
+    // An answer that was cut short may lack editions, or hold only part of one.
+    :timed_out | :canceled | :malformed | :cut_short(_) => fail ReadError.no_answer
   }
 }
 
