@@ -1,9 +1,10 @@
-// A schedule source for tests. A test that says `with crediter` gets an empty one, and can revise
-// it at any point, as in `ScheduleSource.publish(host, schedule)`.
+// Sources of schedules and of editions, for tests. A test that says `with crediter` gets empty
+// ones, and can revise them at any point, as in `ScheduleSource.publish(host, schedule)`.
 
 import net { Host }
 
 with ScheduleSource = replaceable(FakeSchedules.new())
+with EditionSource = replaceable(FakeEditions.new())
 
 // It's shared, so one task can revise it while others read.
 pub shared type FakeSchedules { listings: Map<(Text, Channel), Listing> }
@@ -36,5 +37,36 @@ pub FakeSchedules is ScheduleSource {
 
     listing.reads += 1
     :found(listing.current else return :unknown_channel)
+  }
+}
+
+// This is shared too.
+pub shared type FakeEditions { archives: Map<(Text, Channel), Archive> }
+
+type Archive { reads: Int = 0, issues: List<Issue> = [] }
+type Issue { due_at_read: Int, edition: Edition }
+
+pub fn FakeEditions.new() -> FakeEditions { FakeEditions { archives: Map() } }
+
+// Adds an edition to those that one host has. It may clash with them, as a real host's could.
+pub fn FakeEditions.publish(edit self, host: Host, edition: Edition) {
+  @publish_after(0, host, edition)
+}
+
+// Publishes once the channel's editions have been read this many more times from that host, for any
+// span.
+pub fn FakeEditions.publish_after(edit self, reads: Size, host: Host, edition: Edition) {
+  edit archive = @archives.get_or_insert(("{host}", edition.channel()), Archive {})
+  archive.issues.push(Issue { due_at_read: archive.reads + reads, edition })
+}
+
+pub FakeEditions is EditionSource {
+  fn read(edit self, host: Host, channel: Channel, span: Span) -> EditionSource.read {
+    edit archive = @archives.get(("{host}", channel)) else return :found([])
+    due = archive.issues.filter(
+      issue => issue.due_at_read <= archive.reads and issue.edition.span.overlaps(span)
+    )
+    archive.reads += 1
+    :found(due.map(issue => issue.edition))
   }
 }
