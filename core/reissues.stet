@@ -49,13 +49,16 @@ fn Ledger.would_clash(self, edition: Edition, others: [Edition]) -> Bool {
 
 // Returns the homes that heard an edition's channel in a minute that its span overlaps.
 fn Ledger.spanned_by(self, editions: [Edition]) -> List<(Minute, Home)> {
-  var spanned = List<(Minute, Home)>()
+  // Many editions may share a minute, whose logs are only searched once for each channel.
+  var searches = Set<(Minute, Channel)>()
   for edition in editions {
-    for minute in @minutes_in(edition.span) {
-      spanned += heard_in(minute, @logs[minute], edition.channel())
-    }
+    for minute in @minutes_in(edition.span) { searches.add((minute, edition.channel())) }
   }
 
+  var spanned = List<(Minute, Home)>()
+  for (minute, channel) in searches { spanned += heard_in(minute, @logs[minute], channel) }
+
+  // A home may have heard two of the channels in one minute.
   spanned.sort()
   spanned.dedup()
   spanned
