@@ -36,6 +36,19 @@ BadEdition is Shown {
 
 // A slot that's wholly outside the span is refused, since that's likely the wrong day's listing.
 pub fn Edition.new(take schedule: Schedule, span: Span, number: Int) -> Edition fails BadEdition {
+  spec start = Int(span.start)
+  spec end = Int(span.end)
+  claim succeeds
+    == (start < end and every slot in (old schedule).slots { slot.overlaps(start, end) })
+  claim (fails :empty_span(span)) == (end <= start)
+  claim if fails :outside_span(stray) {
+    (old schedule).slots.has(stray) and not stray.overlaps(start, end)
+  }
+
+  claim if succeeds {
+    result.schedule == old schedule and result.span == span and result.number == number
+  }
+
   if span.end <= span.start { fail :empty_span(span) }
   if schedule.slots.first_where(slot => slot.end <= span.start or span.end <= slot.start)
       is some(stray) {
@@ -49,13 +62,37 @@ pub fn Edition.channel(self) -> read Channel { @schedule.channel }
 
 // Whether both would decide a second under the same number. A repeat is no clash.
 pub fn Edition.clashes_with(self, other: Edition) -> Bool {
+  claim result == clash(self, other)
+
   @number == other.number
     and @span.overlaps(other.span)
     and @channel() == other.channel()
     and self != other
 }
 
+// The claims are written in terms of these definitions.
+
+pub spec fn Edition.spans(self, second: Int) -> Bool { Int(@span.start) <= second < Int(@span.end) }
+
+pub spec fn clash(a: Edition, b: Edition) -> Bool {
+  a.schedule.channel == b.schedule.channel
+    and a.number == b.number
+    and a.span.start < b.span.end
+    and b.span.start < a.span.end
+    and (a.span != b.span or a.schedule.slots != b.schedule.slots)
+}
+
 // A second is decided by the highest-numbered edition whose span has it.
 pub spec fn deciding(editions: [Edition], second: Int) -> Edition? {
-  editions.filter(edition => edition.span.covers(second)).max_by(edition => edition.number)
+  claim match result {
+    some(edition) => editions.has(edition) and is_highest(edition, editions, second)
+    none => every edition in editions { not edition.spans(second) }
+  }
+
+  editions.filter(edition => edition.spans(second)).max_by(edition => edition.number)
+}
+
+pub spec fn is_highest(edition: Edition, editions: [Edition], second: Int) -> Bool {
+  edition.spans(second)
+    and every other in editions { other.number <= edition.number or not other.spans(second) }
 }

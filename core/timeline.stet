@@ -1,6 +1,6 @@
 // One channel's editions, laid over its plain schedule, and which of them decides each second.
 
-import ./edition as editing { Edition, Span }
+import ./edition as editing { Edition, Span, clash, deciding, is_highest }
 import ./schedule as scheduling { Schedule }
 import ./terms { Channel, Program, Second }
 
@@ -11,6 +11,15 @@ pub type Timeline {
   pub readonly editions: List<Edition>,
   handovers: List<Handover>,
 }
+  claim every edition in @editions { edition.schedule.channel == @plain.channel }
+  claim every a in @editions {
+    every b in @editions { not clash(a, b) }
+  }
+  claim are_in_order(@handovers)
+  claim every handover in @handovers { handover.decider is not some(at) or at < @editions.size }
+  claim every second: Int {
+    is_decider(decider_at(@handovers, second), @editions, second)
+  }
 
 // From `at` until the next handover, the edition at this position decides, or else none does.
 data Handover { at: Second, decider: Size? }
@@ -22,25 +31,60 @@ pub fn Timeline.new(channel: Channel) -> Timeline {
   Timeline { plain: Schedule.empty(channel), editions: [], handovers: [] }
 }
 
-pub fn Timeline.replace_plain(edit self, take schedule: Schedule) { @plain = schedule }
+pub fn Timeline.replace_plain(edit self, take schedule: Schedule) {
+  proved require schedule.channel == @plain.channel
+
+  @plain = schedule
+}
 
 // The edition takes over each part of its span that no higher one decides. A repeat changes
 // nothing.
 pub fn Timeline.add(edit self, take edition: Edition) {
+  proved require edition.schedule.channel == @plain.channel
+  proved require every other in @editions { not clash(edition, other) }
+  claim @plain == old @plain
+  claim every other: Edition {
+    @editions.has(other) == (other == old edition or (old @editions).has(other))
+  }
+
   if @editions.has(edition) { return }
 
   cut_at(edit @handovers, edition.span.start)
   cut_at(edit @handovers, edition.span.end)
-  for edit handover in @handovers {
-    is_higher = handover.decider is not some(at) or @editions[at].number < edition.number
-    if edition.span.covers(Int(handover.at)) and is_higher { handover.decider = @editions.size }
+  hand_over(edit @handovers, edition, @editions)
+  @editions.push(edition)
+}
+
+// Gives the edition, which is about to be put after the others, each handover that it wins.
+fn hand_over(edit handovers: List<Handover>, edition: Edition, others: [Edition]) {
+  proved require are_in_order(handovers)
+  proved require every handover in handovers {
+    handover.decider is not some(at) or at < others.size
   }
 
-  @editions.push(edition)
+  claim handovers.size == (old handovers).size
+  claim every i, before in old handovers {
+    wins = edition.spans(Int(before.at))
+      and (before.decider is not some(at) or others[at].number < edition.number)
+    handovers[i]
+      == Handover { at: before.at, decider: if wins { some(others.size) } else { before.decider } }
+  }
+
+  for edit handover in handovers {
+    is_higher = handover.decider is not some(at) or others[at].number < edition.number
+    if edition.span.covers(Int(handover.at)) and is_higher { handover.decider = others.size }
+  }
 }
 
 // Makes sure that there's a handover at this second, without changing who decides any.
 fn cut_at(edit handovers: List<Handover>, at: Second) {
+  proved require are_in_order(handovers)
+  claim are_in_order(handovers) and any handover in handovers { handover.at == at }
+  claim every handover in old handovers { handovers.has(handover) }
+  claim every second: Int {
+    decider_at(handovers, second) == decider_at(old handovers, second)
+  }
+
   next = handovers.partition_point(handover => handover.at <= at)
   latest = handovers.get(next - 1)
   if latest?.at != at {
@@ -52,6 +96,11 @@ fn cut_at(edit handovers: List<Handover>, at: Second) {
 // which is `end` at the latest.
 fn Timeline.decider_from(self, start: Int, end: Int) -> (Size?, Int) {
   require start < end
+  claim start < result.1 <= end
+  claim result.0 is not some(at) or at < @editions.size
+  claim every second in start..result.1 {
+    deciding(@editions, second) == result.0.map(at => @editions[at])
+  }
 
   next = @handovers.partition_point(handover => Int(handover.at) <= start)
   until = if @handovers.get(next) is some(handover) { min(Int(handover.at), end) } else { end }
@@ -91,9 +140,28 @@ pub fn Timeline.stretches(self, span: Span) -> List<Stretch> {
   stretches
 }
 
+// The claims are written in terms of these definitions.
+
 pub spec fn Timeline.program_at(self, second: Int) -> Program? {
-  match editing.deciding(@editions, second) {
+  match deciding(@editions, second) {
     some(edition) => edition.schedule.program_at(second)
     none => @plain.program_at(second)
+  }
+}
+
+spec fn are_in_order(handovers: [Handover]) -> Bool {
+  every i, handover in handovers {
+    every j in 0..i { handovers[j].at < handover.at }
+  }
+}
+
+spec fn decider_at(handovers: [Handover], second: Int) -> Size? {
+  handovers.last_where(handover => Int(handover.at) <= second)?.decider
+}
+
+spec fn is_decider(decider: Size?, editions: [Edition], second: Int) -> Bool {
+  match decider {
+    some(at) => at < editions.size and is_highest(editions[at], editions, second)
+    none => every edition in editions { not edition.spans(second) }
   }
 }
