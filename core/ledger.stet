@@ -3,7 +3,7 @@
 
 part meaning, revisions, reissues
 
-import ./edition as editing { Edition, Span }
+import ./edition as editing { Edition, Span, clash, deciding }
 import ./receiver_log { Reading, ReceiverLog, sample_seconds }
 import ./schedule as scheduling { Schedule, Slot, has_changed_slot }
 import ./terms { Channel, Home, Minute, Second }

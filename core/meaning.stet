@@ -72,7 +72,7 @@ pub spec fn Ledger.was_on_air(self, airing: Airing, second: Int) -> Bool {
 
 // The slots that count at this second are the deciding edition's, or else the plain schedule's.
 pub spec fn Ledger.slots_at(self, channel: Channel, second: Int) -> [Slot] {
-  match editing.deciding(@editions_of(channel), second) {
+  match deciding(@editions_of(channel), second) {
     some(edition) => edition.schedule.slots
     none => @plain_slots_of(channel)
   }

@@ -14,6 +14,16 @@ Clash is Shown {
 // Lays an edition over the channel's lower ones, and returns a correction for each home and minute
 // whose credits changed, by minute and then by home. Editions may come in any order.
 pub fn Ledger.apply_edition(edit self, edition: Edition) -> ignorable List<Correction> fails Clash {
+  claim fails == (old self).has_clash(edition, [])
+  claim if fails {
+    fails Clash { channel, number }
+      and channel == edition.schedule.channel
+      and number == edition.number
+      and identical(self, old self)
+  } else {
+    @is_reissue_of(old self, [edition]) and corrects_exactly(result, old self, self)
+  }
+
   @apply_editions([edition])
 }
 
@@ -21,16 +31,38 @@ pub fn Ledger.apply_edition(edit self, edition: Edition) -> ignorable List<Corre
 // clashes, with an accepted one or with another of these, none is applied.
 pub fn Ledger.apply_editions(edit self, editions: [Edition]) -> ignorable List<Correction>
     fails Clash {
+  claim fails == any edition in editions { (old self).has_clash(edition, editions) }
+  claim if fails Clash { channel, number } {
+    any edition in editions {
+      edition.schedule.channel == channel
+        and edition.number == number
+        and (old self).has_clash(edition, editions)
+    }
+  }
+
+  claim if fails or every edition in editions { (old self).has_edition(edition) } {
+    identical(self, old self)
+  }
+
+  claim if succeeds {
+    @is_reissue_of(old self, editions) and corrects_exactly(result, old self, self)
+  }
+
   if editions.first_where(edition => @would_clash(edition, editions)) is some(refused) {
     fail Clash { channel: refused.channel(), number: refused.number }
   }
 
   // A source that's polled mostly answers with repeats, whose minutes needn't be credited again.
   fresh = editions.filter(edition => not @accepted_for(edition.channel()).has(edition))
-  earlier = @spanned_by(fresh).map(((minute, home)) => @credits(home, minute))
-  for edition in take fresh {
-    edit timeline = @timelines.get_or_insert(edition.channel(), Timeline(edition.channel()))
-    timeline.add(edition)
+  spec unrevised = self
+  spanned = @spanned_by(fresh)
+  earlier = spanned.map(((minute, home)) => @credits(home, minute))
+  @accept(fresh)
+  proof unspanned_minutes_stay(unrevised, self, fresh)
+
+  // Each of those minutes was credited before the editions were accepted.
+  prove every i, before in earlier {
+    spanned[i] == (before.minute, before.home) and unrevised.agrees_with(before)
   }
 
   @corrections_to(earlier)
@@ -43,20 +75,48 @@ pub fn Ledger.stretches(self, channel: Channel, span: Span) -> List<Stretch> {
 }
 
 fn Ledger.would_clash(self, edition: Edition, others: [Edition]) -> Bool {
+  claim result == @has_clash(edition, others)
+
   others.any(other => edition.clashes_with(other))
     or @accepted_for(edition.channel()).any(other => edition.clashes_with(other))
 }
 
+fn Ledger.accept(edit self, editions: [Edition]) {
+  proved require every edition in editions { not @has_clash(edition, editions) }
+  claim @is_reissue_of(old self, editions)
+  claim if editions.is_empty() { identical(self, old self) }
+
+  for at, edition in editions {
+    invariant @is_reissue_of(old self, editions[..at])
+    invariant at > 0 or identical(self, old self)
+
+    @timelines.get_or_insert(edition.channel(), Timeline(edition.channel())).add(edition)
+  }
+}
+
 // Returns the homes that heard an edition's channel in a minute that its span overlaps.
 fn Ledger.spanned_by(self, editions: [Edition]) -> List<(Minute, Home)> {
-  // Many editions may share a minute, whose logs are only searched once for each channel.
-  var searches = Set<(Minute, Channel)>()
-  for edition in editions {
-    for minute in @minutes_in(edition.span) { searches.add((minute, edition.channel())) }
+  claim every home: Home {
+    every minute: Minute {
+      result.has((minute, home)) == @is_spanned(editions, home, minute)
+    }
   }
 
+  claim result.strictly_sorted((a, b) => a < b)
+
+  searches = @channel_minutes_in(editions)
   var spanned = List<(Minute, Home)>()
-  for (minute, channel) in searches { spanned += heard_in(minute, @logs[minute], channel) }
+  for at, (minute, channel) in searches {
+    invariant every home: Home {
+      every done: Minute {
+        spanned.has((done, home)) == any search in searches[..at] {
+          search.0 == done and log_of(@logs, home, done).has_heard(search.1)
+        }
+      }
+    }
+
+    spanned += heard_in(minute, @logs[minute], channel)
+  }
 
   // A home may have heard two of the channels in one minute.
   spanned.sort()
@@ -64,9 +124,36 @@ fn Ledger.spanned_by(self, editions: [Edition]) -> List<(Minute, Home)> {
   spanned
 }
 
+// Pairs each edition's channel with the minutes of its span that have any viewing. Many editions
+// may share a minute, so a pair is only listed once.
+fn Ledger.channel_minutes_in(self, editions: [Edition]) -> List<(Minute, Channel)> {
+  claim every minute: Minute {
+    every channel: Channel {
+      result.has((minute, channel)) == (@logs.has(minute) and is_covered(editions, channel, minute))
+    }
+  }
+
+  var pairs = Set<(Minute, Channel)>()
+  for at, edition in editions {
+    invariant every minute: Minute {
+      every channel: Channel {
+        pairs.has((minute, channel))
+          == (@logs.has(minute) and is_covered(editions[..at], channel, minute))
+      }
+    }
+
+    pairs.extend(@minutes_in(edition.span).map(minute => (minute, edition.channel())))
+  }
+
+  pairs.keys()
+}
+
 // Returns the minutes with any viewing that the span overlaps, in any order.
 fn Ledger.minutes_in(self, span: Span) -> List<Minute> {
   require span.start < span.end
+  claim every minute: Minute {
+    result.has(minute) == (@logs.has(minute) and is_during(minute, span))
+  }
 
   first = Minute.containing(span.start)
   last = Minute.containing(span.end - 1)
@@ -78,9 +165,140 @@ fn Ledger.minutes_in(self, span: Span) -> List<Minute> {
     return @logs.keys().filter(minute => first <= minute <= last)
   }
 
-  List.filled_by(length, n => Minute(Int(first) + n)).filter(minute => @logs.has(minute))
+  minutes = List.filled_by(length, n => Minute(Int(first) + n))
+  prove every minute: Minute {
+    not is_during(minute, span) or minutes[Int(minute) - Int(first)] == minute
+  }
+
+  minutes.filter(minute => @logs.has(minute))
 }
 
 fn Ledger.accepted_for(self, channel: Channel) -> [Edition] {
   if @timelines.get(channel) is some(timeline) { timeline.editions } else { [] }
+}
+
+// The claims are written in terms of these definitions.
+
+pub spec fn Ledger.has_edition(self, edition: Edition) -> Bool {
+  @editions_of(edition.schedule.channel).has(edition)
+}
+
+// Whether the edition clashes with an accepted one, or with one of the others.
+pub spec fn Ledger.has_clash(self, edition: Edition, others: [Edition]) -> Bool {
+  (any other in others { clash(edition, other) })
+    or any other in @editions_of(edition.schedule.channel) { clash(edition, other) }
+}
+
+// Whether this is the other ledger, with these editions added.
+pub spec fn Ledger.is_reissue_of(self, other: Ledger, editions: [Edition]) -> Bool {
+  identical(@logs, other.logs)
+    and (every channel: Channel { @plain_slots_of(channel) == other.plain_slots_of(channel) })
+    and every edition: Edition {
+      @has_edition(edition) == (other.has_edition(edition) or editions.has(edition))
+    }
+}
+
+// Each home and minute whose credits changed has one true correction, in order, and no other does.
+pub spec fn corrects_exactly(
+  corrections: [Correction],
+  unrevised: Ledger,
+  revised: Ledger,
+) -> Bool {
+  are_by_minute_and_home(corrections)
+    and (every correction in corrections {
+      unrevised.agrees_with(correction.before) and revised.is_corrected_by(correction)
+    })
+    and every home: Home {
+      every minute: Minute {
+        revised.credits_alike(unrevised, home, minute) or has_correction(corrections, home, minute)
+      }
+    }
+}
+
+spec fn Ledger.is_spanned(self, editions: [Edition], home: Home, minute: Minute) -> Bool {
+  any edition in editions {
+    is_during(minute, edition.span)
+      and log_of(@logs, home, minute).has_heard(edition.schedule.channel)
+  }
+}
+
+spec fn is_covered(editions: [Edition], channel: Channel, minute: Minute) -> Bool {
+  any edition in editions {
+    edition.schedule.channel == channel and is_during(minute, edition.span)
+  }
+}
+
+spec fn is_during(minute: Minute, span: Span) -> Bool {
+  Int(span.start) < minute.end() and minute.start() < Int(span.end)
+}
+
+// A second keeps its deciding edition unless a new one has it, with a higher number.
+pub proof fn decider_stays(
+  unrevised: Ledger,
+  revised: Ledger,
+  editions: [Edition],
+  channel: Channel,
+  second: Int,
+) {
+  require revised.is_reissue_of(unrevised, editions)
+
+  spec before = deciding(unrevised.editions_of(channel), second)
+
+  require every edition in editions {
+    edition.schedule.channel != channel
+      or not edition.spans(second)
+      or before is some(decider) and edition.number <= decider.number
+  }
+
+  claim deciding(revised.editions_of(channel), second) == before
+
+  prove every edition in unrevised.editions_of(channel) {
+    unrevised.has_edition(edition) and revised.editions_of(channel).has(edition)
+  }
+
+  prove every edition in revised.editions_of(channel) {
+    revised.has_edition(edition) and edition.schedule.channel == channel
+  }
+
+  if deciding(revised.editions_of(channel), second) is some(after) and before is some(decider) {
+    prove after.number == decider.number
+    prove not clash(after, decider)
+  }
+}
+
+proof fn unspanned_minutes_stay(unrevised: Ledger, revised: Ledger, editions: [Edition]) {
+  require revised.is_reissue_of(unrevised, editions)
+  claim every home: Home {
+    every minute: Minute {
+      unrevised.is_spanned(editions, home, minute) or revised.credits_alike(unrevised, home, minute)
+    }
+  } by {
+    unspanned_minute_stays(unrevised, revised, editions, home, minute)
+  }
+}
+
+proof fn unspanned_minute_stays(
+  unrevised: Ledger,
+  revised: Ledger,
+  editions: [Edition],
+  home: Home,
+  minute: Minute,
+) {
+  require revised.is_reissue_of(unrevised, editions)
+  claim unrevised.is_spanned(editions, home, minute)
+    or revised.credits_alike(unrevised, home, minute)
+
+  if not unrevised.is_spanned(editions, home, minute) {
+    log = log_of(revised.logs, home, minute)
+
+    prove every second in minute.start()..minute.end() {
+      crediting.watched_at(log, revised.timelines, second)
+        == crediting.watched_at(log, unrevised.timelines, second)
+    } by {
+      if log.channel_at(second) is some(channel) {
+        prove log.has_heard(channel)
+        decider_stays(unrevised, revised, editions, channel, second)
+      }
+    }
+  }
 }
