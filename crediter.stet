@@ -108,6 +108,19 @@ pub fn refresh_editions(
   edit ledger: Ledger,
   answer: EditionSource.read,
 ) -> ignorable List<Correction> fails ReadError | Clash {
+  claim succeeds
+    == (answer is :found(editions)
+      and every edition in editions { not (old ledger).has_clash(edition, editions) })
+  claim if fails { identical(ledger, old ledger) }
+  claim if succeeds and answer is :found(editions) {
+    ledger.is_reissue_of(old ledger, editions)
+      and ledgers.corrects_exactly(result, old ledger, ledger)
+  }
+
+  claim (fails ReadError.unknown_channel) == (answer is :unknown_channel)
+  claim if answer is :failed(reason) { fails ReadError.failed(reason) }
+  claim (fails ReadError.no_answer) == (answer is not (:found(_) | :unknown_channel | :failed(_)))
+
   match answer {
     :found(editions) => ledger.apply_editions(editions)
     :unknown_channel => fail ReadError.unknown_channel

@@ -2,8 +2,8 @@
 // its proofs, and users can't import it.
 
 import net { Host }
-import ./crediter { ScheduleSource, refresh }
-import ./core/edition as editions { Edition }
+import ./crediter { EditionSource, ScheduleSource, refresh, refresh_editions }
+import ./core/edition as editing { Edition, Span }
 import ./core/ledger as ledgers { Ledger, Sample }
 import ./core/schedule as schedules { Schedule, Slot }
 import ./core/terms { Channel, Home, Minute }
@@ -80,6 +80,80 @@ pub fn refresh_channel(
 
   spec unrevised = ledger
   _ = refresh(edit ledger, ScheduleSource.read(host, channel)) catch _ {}
+  if airing.channel != channel {
+    proof history_is_ignored(unrevised, ledger, home, minute, airing)
+  }
+}
+
+// An edition never changes a second of another channel, one outside its span, or one that a higher
+// edition has.
+pub fn issue(edit ledger: Ledger, edition: Edition, airing: Airing, second: Int) {
+  claim if ledger.was_on_air(airing, second) != (old ledger).was_on_air(airing, second) {
+    airing.channel == edition.schedule.channel
+      and Int(edition.span.start) <= second < Int(edition.span.end)
+      and every other in (old ledger).editions_of(airing.channel) {
+        other.number < edition.number or not other.spans(second)
+      }
+  }
+
+  spec unrevised = ledger
+  _ = ledger.apply_edition(edition) catch _ { return }
+  proof if airing.channel != edition.schedule.channel
+      or not edition.spans(second)
+      or editing.deciding(unrevised.editions_of(airing.channel), second) is some(decider)
+        and edition.number <= decider.number {
+    ledgers.decider_stays(unrevised, ledger, [edition], airing.channel, second)
+  }
+}
+
+// Where an edition is the highest, its own slots say what was on, whatever lies under it.
+pub proof fn highest_edition_counts(ledger: Ledger, edition: Edition, second: Int) {
+  spec channel = edition.schedule.channel
+
+  require ledger.has_edition(edition) and Int(edition.span.start) <= second < Int(edition.span.end)
+  require every other in ledger.editions_of(channel) {
+    other.number <= edition.number or not other.spans(second)
+  }
+
+  claim ledger.slots_at(channel, second) == edition.schedule.slots
+}
+
+// An accepted edition is a repeat from then on, whatever else has come in between.
+pub fn issue_twice(
+  edit ledger: Ledger,
+  edition: Edition,
+  others: [Edition],
+  schedule: Schedule,
+) -> ProofOnly<Bool> {
+  claim result
+
+  _ = ledger.apply_edition(edition) catch _ { return proof_only(true) }
+  _ = ledger.apply_editions(others) catch _ {}
+  ledger.apply(schedule)
+  spec before = ledger
+  corrections = ledger.apply_edition(edition) catch _ { return proof_only(false) }
+  proof_only(corrections.is_empty() and identical(ledger, before))
+}
+
+// Whatever a source answers, reading one channel's editions changes no other channel's credits. No
+// answer changes how long a home viewed.
+pub fn refresh_channel_editions(
+  edit ledger: Ledger,
+  host: Host,
+  channel: Channel,
+  span: Span,
+  home: Home,
+  minute: Minute,
+  airing: Airing,
+) {
+  spec before = (old ledger).credits(home, minute)
+  claim ledger.credits(home, minute).seconds_viewed == before.seconds_viewed
+  claim if ledger.credits(home, minute).seconds_of(airing) != before.seconds_of(airing) {
+    airing.channel == channel
+  }
+
+  spec unrevised = ledger
+  _ = refresh_editions(edit ledger, EditionSource.read(host, channel, span)) catch _ {}
   if airing.channel != channel {
     proof history_is_ignored(unrevised, ledger, home, minute, airing)
   }

@@ -24,6 +24,10 @@ pub fn Ledger.apply_edition(edit self, edition: Edition) -> ignorable List<Corre
     @is_reissue_of(old self, [edition]) and corrects_exactly(result, old self, self)
   }
 
+  claim if (old self).has_edition(edition) {
+    succeeds and result.is_empty() and identical(self, old self)
+  }
+
   @apply_editions([edition])
 }
 
@@ -70,6 +74,8 @@ pub fn Ledger.apply_editions(edit self, editions: [Edition]) -> ignorable List<C
 
 // Says which edition decides each part of the span, and where there's none, in order of time.
 pub fn Ledger.stretches(self, channel: Channel, span: Span) -> List<Stretch> {
+  claim timing.are_stretches_of(result, span, @editions_of(channel))
+
   timeline = @timelines.get(channel) else return Timeline(channel).stretches(span)
   timeline.stretches(span)
 }

@@ -121,9 +121,13 @@ pub fn Timeline.on_air(self, start: Int, end: Int) -> (Program?, Int) {
 
 // Covers the span with stretches, in order of time. Neighbors with the same number are joined.
 pub fn Timeline.stretches(self, span: Span) -> List<Stretch> {
+  claim are_stretches_of(result, span, @editions)
+
   var stretches = List<Stretch>(), start = span.start
   while start < span.end {
     decreases Int(span.end) - Int(start)
+    invariant span.start <= start and (start == span.start or start <= span.end)
+    invariant are_stretches_of(stretches, Span { start: span.start, end: start }, @editions)
 
     (decider, until) = @decider_from(Int(start), Int(span.end))
     number = decider.map(at => @editions[at].number)
@@ -147,6 +151,23 @@ pub spec fn Timeline.program_at(self, second: Int) -> Program? {
     some(edition) => edition.schedule.program_at(second)
     none => @plain.program_at(second)
   }
+}
+
+// They cover the span exactly, no neighbors have the same number, and each has the number that
+// decides every one of its seconds.
+pub spec fn are_stretches_of(stretches: [Stretch], span: Span, editions: [Edition]) -> Bool {
+  if span.end <= span.start { return stretches.is_empty() }
+
+  stretches.first()?.start == span.start
+    and stretches.last()?.end == span.end
+    and (every i in 1..stretches.size {
+      stretches[i - 1].end == stretches[i].start and stretches[i - 1].number != stretches[i].number
+    })
+    and every stretch in stretches {
+      stretch.start < stretch.end and every second in Int(stretch.start)..Int(stretch.end) {
+        deciding(editions, second)?.number == stretch.number
+      }
+    }
 }
 
 spec fn are_in_order(handovers: [Handover]) -> Bool {
