@@ -268,6 +268,8 @@ pub proof fn decider_stays(
 
   if deciding(revised.editions_of(channel), second) is some(after) and before is some(decider) {
     prove after.number == decider.number
+
+    // Two editions that share a number and a second, and don't clash, are the same one.
     prove not clash(after, decider)
   }
 }
@@ -302,7 +304,6 @@ proof fn unspanned_minute_stays(
         == crediting.watched_at(log, unrevised.timelines, second)
     } by {
       if log.channel_at(second) is some(channel) {
-        prove log.has_heard(channel)
         decider_stays(unrevised, revised, editions, channel, second)
       }
     }
