@@ -33,8 +33,13 @@ demo/main.stet is a longer example, with real dates, a schedule source and a rev
 | `Schedule(channel, slots)` | Makes a channel's schedule. Fails if slots overlap, or one has no length. |
 | `parse_schedule(channel, text)` | The same, from CSV with the columns `program`, `start` and `end`. Times are RFC 3339, in whole seconds. |
 | `ledger.record(sample)` | Adds a sample, in any order, and returns the minutes that it falls in. A repeat returns no minutes. Fails if the home has another channel at that second. |
-| `ledger.apply(schedule)` | Replaces **all** of the channel's slots. Returns a `Correction`, with `before` and `after`, for each home and minute whose seconds changed. |
+| `ledger.apply(schedule)` | Replaces the **whole** of the channel's last plain schedule. Returns a `Correction`, with `before` and `after`, for each home and minute whose seconds changed. |
 | `refresh(edit ledger, answer)` | Applies the answer of `ScheduleSource.read(host, channel)`, or fails if it has no schedule. |
+| `Edition(schedule, span, number)` | Makes a numbered edition for a `Span { start, end }`. Fails if the span has no length, or a slot is wholly outside it. |
+| `ledger.apply_edition(edition)` | Lays it over the lower editions and the plain schedule, and returns corrections as `apply` does. Fails with a `Clash`. |
+| `ledger.apply_editions(editions)` | The same for several, as one step. If any clashes, none is applied. |
+| `refresh_editions(edit ledger, answer)` | Applies the answer of `EditionSource.read(host, channel, span)` in that way, or fails if the read did. |
+| `ledger.stretches(channel, span)` | Lists the span's stretches in order. Each has a `start`, an `end` and the deciding edition's `number`, or none. |
 | `ledger.credits(home, minute)` | Returns a `Viewing`: the seconds viewed, and the seconds of each channel and program. |
 | `ledger.minutes()`, `ledger.report(minute)` | List the minutes with any viewing, and each home's `Viewing` for one of them. |
 | `viewing.adds_up()` | Checks the sum rule, for credits that you've stored or adjusted. |
@@ -88,32 +93,87 @@ test "the schedule changes partway through the run" with crediter {
 }
 ```
 
+## Editions
+An edition is a schedule with a span and a number, where higher means issued later. Each second is
+decided by the highest-numbered edition whose span has it, so they may arrive in any order. If that
+edition has no slot there, the second has no program. A slot counts only inside its edition's span.
+The plain schedule, which `apply` and `refresh` replace, counts only where no edition's span does.
+
+Editions of a channel may share a number if their spans don't overlap. One with the same number, span
+and slots as an accepted one is a repeat, and changes nothing. Any other with the same number and an
+overlapping span is a `Clash`, even where a higher one has replaced both. An accepted edition can't be
+withdrawn, so mend a wrong one with a higher number.
+
+To read editions from a host, provide the port `EditionSource`. It answers with the channel's editions
+that overlap the span, each one whole, and every one has to name that channel, or the read panics.
+`with crediter` provides a fake of it too, which answers with all that are published and overlap.
+
+```stet
+import panel/crediter {
+  Edition, EditionSource, Ledger, Program, Sample, Schedule, Slot, Span, refresh_editions,
+}
+
+fn showing(program: Program, span: Span, number: Int) -> Edition {
+  Edition(Schedule("north", [Slot { program, start: span.start, end: span.end }]), span, number)
+}
+
+test "a plan that comes late doesn't undo the patch" with crediter {
+  hour = Span { start: 0, end: 3600 }
+  EditionSource.publish("tv.example", showing("Breaking News", Span { start: 0, end: 600 }, 2))
+  EditionSource.publish_after(1, "tv.example", showing("Film", hour, 1))
+
+  var ledger = Ledger()
+  ledger.record(Sample { home: "ames", at: 0, channel: "north" })
+  refresh_editions(edit ledger, EditionSource.read("tv.example", "north", hour))
+  expect ledger.stretches("north", hour).map(stretch => stretch.number) == [2, none]
+
+  corrections = refresh_editions(edit ledger, EditionSource.read("tv.example", "north", hour))
+  expect corrections.is_empty()
+  expect ledger.stretches("north", hour).map(stretch => stretch.number) == [2, 1]
+}
+```
+
+With a year of editions, three for each day, reporting takes about a tenth longer than with a plain
+schedule. Applying a new edition credits again the channel's viewing in its span, and a repeat doesn't.
+
 ## What's proved
 - For every home and minute, the credits add up to exactly the seconds viewed, which are at most 60.
   `adds_up` is true just when they do, for any `Viewing`.
 - A second counts as viewed, once, if the home has a sample at it or in the nine before. The latest
   such sample gives its channel.
-- Each program gets exactly the seconds in which the home was on its channel and it was on air. So
-  those depend only on the home's accepted samples and the channel's latest schedule, and not on when
-  they arrived. Order does decide which of two conflicting samples is accepted, and which schedule is
-  the latest.
+- Each program gets exactly the seconds in which the home was on its channel and it was on air. What's
+  on air is what the highest-numbered edition whose span has that second says, or the plain schedule
+  if there's none.
+- So credits depend only on the home's accepted samples, the channel's accepted editions and its latest
+  plain schedule, and not on when or how often they arrived. Order does decide which of two
+  conflicting samples or clashing editions is accepted, and which plain schedule is the latest.
 - No channel is credited unless that home has a sample of it that falls in the minute, and no program
   unless that channel has a slot for it there.
-- A revision changes only its own channel's credits, in minutes that overlap a slot that it added,
-  removed or altered, and never the seconds viewed. `apply` and `refresh` return one true correction
-  for every home and minute in which any program's seconds changed, and for no other, by minute and
-  then by home. A change in just the order of a minute's programs gets none.
-- Applying the schedule that a channel already has changes nothing, whatever order its slots were
-  listed in.
+- A plain schedule changes only its own channel's credits, in minutes that overlap a slot that it
+  added, removed or altered. It never changes the seconds viewed, or the editions.
+- An edition never changes a second of another channel, one outside its span, or one that a higher
+  edition decides. Nor does it change the seconds viewed, or the plain schedule.
+- Every call that applies a schedule or editions returns one true correction for every home and minute
+  in which any program's seconds changed, and for no other, by minute and then by home. A change in
+  just the order of a minute's programs gets none.
+- Applying the plain schedule that a channel already has, or an edition that was accepted before,
+  changes nothing, whatever order its slots were listed in.
+- An edition can't be made just when its span has no length or a slot is wholly outside it, and then
+  the refusal names that span or such a slot.
+- Editions are refused just when one clashes with an accepted one, or with another in the same step.
+  The refusal has the channel and number of one that does, and changes nothing. Otherwise all of them
+  are accepted.
+- Stretches cover their span exactly and in order, no neighbors have the same number or both none, and
+  each has the number that decides every one of its seconds. A span with no length has none.
 - A sample is refused just when its home has another channel at that second, and the refusal names
   that channel. A new one changes only its own home's minutes that it falls in. A repeat, a refusal or
   a failed read changes nothing.
 - A schedule is refused just when slots overlap or one has no length, and the refusal names slots that
   are at fault.
-- `refresh` fails with `unknown_channel` or `failed` just when the source said so. A read that timed
-  out, was canceled, broke or was cut short is `no_answer`.
-- Reading and refreshing one channel changes no other channel's credits. That rests on the answer
-  naming the right channel, which is checked on every read.
+- `refresh` and `refresh_editions` fail with `unknown_channel` or `failed` just when the source said
+  so. A read that timed out, was canceled, broke or was cut short is `no_answer`.
+- Reading and refreshing one channel, from either source, changes no other channel's credits. That
+  rests on the answer naming the right channel, which is checked on every read.
 - `parse_schedule` gives the schedule the channel that you named, and exactly the slots that were read
   from the text. If the rows have channels, those are the slots of all its own rows and no others,
   and rows with none for it are refused. Finding the `channel` column, and reading the rows, are only
@@ -122,18 +182,20 @@ test "the schedule changes partway through the run" with crediter {
   line break inside quotes is only tested.
 - `minutes` and `report` list every minute and home with any viewing, once and in order, and no other.
 
-The proofs start from the samples and schedules that you pass in, so these are up to you:
+The proofs start from the samples, schedules and editions that you pass in, so these are up to you:
 - Check that a download is whole. CSV that was cut right after a line break may read as a shorter
-  schedule.
+  schedule. If you make an edition of that, the whole one then clashes with it.
 - If a CSV has several channels' rows, see that its column is named exactly `channel`. One named
   `Channel` is ignored like any other, and then every row goes to the channel that you named.
-- Finish one read of a channel before you start the next, or an older answer may undo a newer one.
+- Finish one read of a channel's plain schedule before you start the next, or an older answer may undo
+  a newer one.
 
 ## What's only tested
 - That a minute's credits are in the order watched. Generated runs are compared with a
   second-by-second model.
 - Reading slots from CSV, on generated schedules and listings, on those cut at every length, and on
   broken rows.
-- The fake source, against a model, and with tasks that use it at the same time.
+- The fake sources, with tasks that use them at the same time. The one for plain schedules is also
+  compared with a model.
 - The 60-second limit on a read, and the wording of the error messages.
-- That the two examples above run in a program that adds the package with no grants.
+- That the three examples above run in a program that adds the package with no grants.

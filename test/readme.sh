@@ -1,5 +1,5 @@
 #!/bin/sh
-# Adds the package to a new program, with no grants, and runs README.md's two examples there.
+# Adds the package to a new program, with no grants, and runs README.md's three examples there.
 set -eu
 
 package=$PWD
@@ -22,6 +22,8 @@ tmp/example > tmp/printed
 printf 'News 25\nQuiz 35\n' | diff - tmp/printed
 
 mkdir tests
-example 2 > tests/example.tests
-grep -q '^test ' tests/example.tests
-stet test tests/example.tests
+for n in 2 3; do
+  example $n > tests/example_$n.tests
+  grep -q '^test ' tests/example_$n.tests
+done
+stet test tests
