@@ -4,8 +4,9 @@ import ./edition as editing { Edition, Span, clash, deciding, is_highest }
 import ./schedule as scheduling { Schedule }
 import ./terms { Channel, Program, Second }
 
-// `editions` has every one that was accepted, since even one that's hidden can still be clashed
-// with. `handovers` is an index of them, in order of time, with an entry at each edge of a span.
+// `editions` has every one that remains, since even one that's hidden can still be clashed with, or
+// be uncovered. `handovers` is an index of them, in order of time, with an entry at each edge of a
+// span.
 pub type Timeline {
   pub readonly plain: Schedule,
   pub readonly editions: List<Edition>,
@@ -74,6 +75,34 @@ fn hand_over(edit handovers: List<Handover>, edition: Edition, others: [Edition]
     is_higher = handover.decider is not some(at) or others[at].number < edition.number
     if edition.span.covers(Int(handover.at)) and is_higher { handover.decider = others.size }
   }
+}
+
+// Each part of the span that the edition decided goes to the highest one that remains, if any. The
+// handovers at its edges stay, since other editions may share them.
+pub fn Timeline.withdraw(edit self, edition: Edition) {
+  proved require @editions.has(edition)
+
+  position = @editions.find(edition) else panic("the caller found this edition here")
+  @editions.remove(position)
+  for edit handover in @handovers {
+    at = handover.decider else continue
+    if at == position {
+      handover.decider = find_decider(@editions, Int(handover.at))
+    } else if at > position {
+      handover.decider = at - 1
+    }
+  }
+}
+
+// Returns the position of the edition that decides this second, without the index.
+fn find_decider(editions: [Edition], second: Int) -> Size? {
+  var decider: Size? = none
+  for at, edition in editions {
+    is_higher = decider is not some(best) or editions[best].number < edition.number
+    if edition.span.covers(second) and is_higher { decider = at }
+  }
+
+  decider
 }
 
 // Makes sure that there's a handover at this second, without changing who decides any.

@@ -61,3 +61,36 @@ test "a plain schedule lies under even a negative number, and replaces only the 
   timeline.replace_plain(Schedule("one", []))
   expect timeline.picture() == "..aaa....."
 }
+
+test "each second of a withdrawn edition goes to the highest that remains, or the plain schedule" {
+  wrong = Edition(showing("x"), span(1, 9), 3)
+  var editions: List<Edition> = [
+    Edition(showing("a"), span(2, 6), Int.min_value()),
+    Edition(showing("b"), span(4, 7), 2),
+    Edition(showing("c"), span(8, 10), 4),
+  ]
+
+  if each(false, true) { editions.reverse() }
+  editions.insert(each(0..4), wrong)
+
+  var timeline = timeline_of(editions)
+  timeline.replace_plain(showing("p"))
+  expect timeline.picture() == "pxxxxxxxcc"
+
+  timeline.withdraw(wrong)
+  expect timeline.picture() == "ppaabbbpcc"
+}
+
+test "a hidden edition that's withdrawn doesn't show when the one over it goes too" {
+  lower = Edition(showing("a"), span(2, 5), 1)
+  higher = Edition(showing("b"), span(2, 8), 2)
+  var timeline = timeline_of([lower, higher])
+  timeline.withdraw(lower)
+  expect timeline.picture() == "..bbbbbb.."
+
+  timeline.withdraw(higher)
+  expect timeline.picture() == ".........."
+
+  timeline.add(Edition(showing("c"), span(4, 9), 1))
+  expect timeline.picture() == "....ccccc."
+}
