@@ -36,6 +36,7 @@ pub type Viewing = viewing.Viewing
 pub type Sample = ledgers.Sample
 pub type Conflict = ledgers.Conflict
 pub type Clash = ledgers.Clash
+pub type NoSuchEdition = ledgers.NoSuchEdition
 pub type Ledger = ledgers.Ledger
 pub type Correction = ledgers.Correction
 

@@ -3,7 +3,7 @@
 import crediter { Clash, Edition, Sample, Schedule, Span, Stretch, parse_schedule }
 import ./evening {
   after_all_three, altered_plan, as_planned, at, corrected, credits, describe, edition,
-  ledger_after, log, patch, patch_over_plan, plan, slot, span, the_day,
+  ledger_after, log, patch, patch_over_plan, plan, slot, span, stretch, the_day,
 }
 
 test "tomorrow's plan leaves today's credits alone, and may have the same number" {
@@ -116,10 +116,6 @@ test "a span may cover all of time, or a single second at either end of a minute
     edition(1, span("20:02:00", "20:02:01"), []),
     edition(1, span("20:00:59", "20:01:00"), []),
   ])) == ["20:00:00 News 59, none 1", "20:02:00 none 1, Quiz 59"]
-}
-
-fn stretch(start: Str, end: Str, number: Int?) -> Stretch {
-  Stretch { start: at(start), end: at(end), number }
 }
 
 test "stretches say which edition counts, and where there's none" {

@@ -1,7 +1,7 @@
 // An evening on the channel north, with three editions of it, which the tests of editions share.
 
 import crediter {
-  Correction, Edition, Ledger, Program, Sample, Schedule, Second, Slot, Span, Viewing,
+  Correction, Edition, Ledger, Program, Sample, Schedule, Second, Slot, Span, Stretch, Viewing,
 }
 import time
 
@@ -16,6 +16,10 @@ pub fn the_day() -> Span { Span { start: at("06:00:00"), end: at("06:00:00", 8) 
 
 pub fn slot(program: Str, start: Str, end: Str, day: Int = 7) -> Slot {
   Slot { program: Program(program), start: at(start, day), end: at(end, day) }
+}
+
+pub fn stretch(start: Str, end: Str, number: Int?) -> Stretch {
+  Stretch { start: at(start), end: at(end), number }
 }
 
 pub fn edition(number: Int, during: Span, slots: [Slot]) -> Edition {
