@@ -32,7 +32,8 @@ pub fn Ledger.apply_edition(edit self, edition: Edition) -> ignorable List<Corre
 }
 
 // Applies the editions as one step, so a home and minute has one correction at most. If any of them
-// clashes, with an accepted one or with another of these, none is applied.
+// clashes, with an accepted one or with another of these, none is applied. One that's been
+// withdrawn is a repeat, so a source that still has it can't bring it back, or clash through it.
 pub fn Ledger.apply_editions(edit self, editions: [Edition]) -> ignorable List<Correction>
     fails Clash {
   claim fails == any edition in editions { (old self).has_clash(edition, editions) }
@@ -57,7 +58,9 @@ pub fn Ledger.apply_editions(edit self, editions: [Edition]) -> ignorable List<C
   }
 
   // A source that's polled mostly answers with repeats, whose minutes needn't be credited again.
-  fresh = editions.filter(edition => not @accepted_for(edition.channel()).has(edition))
+  fresh = editions.filter(
+    edition => not @accepted_for(edition.channel()).has(edition) and not @is_withdrawn(edition)
+  )
   spec unrevised = self
   spanned = @spanned_by(fresh)
   earlier = spanned.map(((minute, home)) => @credits(home, minute))
@@ -83,7 +86,8 @@ pub fn Ledger.stretches(self, channel: Channel, span: Span) -> List<Stretch> {
 fn Ledger.would_clash(self, edition: Edition, others: [Edition]) -> Bool {
   claim result == @has_clash(edition, others)
 
-  others.any(other => edition.clashes_with(other))
+  if @is_withdrawn(edition) { return false }
+  others.any(other => edition.clashes_with(other) and not @is_withdrawn(other))
     or @accepted_for(edition.channel()).any(other => edition.clashes_with(other))
 }
 

@@ -6,10 +6,11 @@ import ./terms { Channel, Program, Second }
 
 // `editions` has every one that remains, since even one that's hidden can still be clashed with, or
 // be uncovered. `handovers` is an index of them, in order of time, with an entry at each edge of a
-// span.
+// span. `withdrawn` is kept so that those editions are known when they come again.
 pub type Timeline {
   pub readonly plain: Schedule,
   pub readonly editions: List<Edition>,
+  pub readonly withdrawn: List<Edition>,
   handovers: List<Handover>,
 }
   claim every edition in @editions { edition.schedule.channel == @plain.channel }
@@ -29,7 +30,7 @@ data Handover { at: Second, decider: Size? }
 pub data Stretch { start: Second, end: Second, number: Int? }
 
 pub fn Timeline.new(channel: Channel) -> Timeline {
-  Timeline { plain: Schedule.empty(channel), editions: [], handovers: [] }
+  Timeline { plain: Schedule.empty(channel), editions: [], withdrawn: [], handovers: [] }
 }
 
 pub fn Timeline.replace_plain(edit self, take schedule: Schedule) {
@@ -83,7 +84,7 @@ pub fn Timeline.withdraw(edit self, edition: Edition) {
   proved require @editions.has(edition)
 
   position = @editions.find(edition) else panic("the caller found this edition here")
-  @editions.remove(position)
+  @withdrawn.push(@editions.remove(position))
   for edit handover in @handovers {
     at = handover.decider else continue
     if at == position {

@@ -13,7 +13,7 @@ NoSuchEdition is Shown {
 
 // Withdraws the channel's edition with this number whose span has the second `at`, even if a higher
 // one decides that second. Returns a correction for each home and minute whose credits changed, by
-// minute and then by home.
+// minute and then by home. The edition stays withdrawn, even if it's applied again.
 pub fn Ledger.withdraw_edition(
   edit self,
   channel: Channel,
@@ -28,4 +28,8 @@ pub fn Ledger.withdraw_edition(
   earlier = spanned.map(((minute, home)) => @credits(home, minute))
   @timelines[channel].withdraw(edition)
   @corrections_to(earlier)
+}
+
+fn Ledger.is_withdrawn(self, edition: Edition) -> Bool {
+  @timelines.get(edition.channel()) is some(timeline) and timeline.withdrawn.has(edition)
 }

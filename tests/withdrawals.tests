@@ -1,11 +1,12 @@
 // Withdraws editions that were accepted by mistake.
 
 import crediter {
-  Channel, Clash, Correction, Edition, NoSuchEdition, Schedule, Span, Stretch, parse_schedule,
+  Channel, Clash, Correction, Edition, EditionSource, NoSuchEdition, Schedule, Span, Stretch,
+  parse_schedule, refresh_editions,
 }
 import ./evening {
   after_all_three, altered_plan, as_planned, at, corrected, credits, describe, edition,
-  ledger_after, log, patch, plan, slot, span, stretch, the_day,
+  ledger_after, log, patch, patch_over_plan, plan, slot, span, stretch, the_day,
 }
 
 fn changes(corrections: [Correction]) -> List<Text> {
@@ -114,4 +115,55 @@ test "a log that was cut off after a row is mended under its own number, and the
   ledger.apply_edition(Edition(parse_schedule("north", cut + rest), the_day(), 2))
   ledger.apply_edition(patch())
   expect credits(ledger) == after_all_three
+}
+
+test "a withdrawn edition that comes again is a repeat, and stays withdrawn" {
+  var ledger = ledger_after([plan(), log()])
+  ledger.withdraw_edition("north", 2, at("20:00:00"))
+  ledger.apply(Schedule("north", []))
+
+  expect ledger.apply_edition(log()).is_empty()
+  expect credits(ledger) == as_planned
+  expect ledger.withdraw_edition("north", 2, at("20:00:00")) fails NoSuchEdition { .. }
+}
+
+test "a withdrawn edition doesn't clash with its correction, whichever comes first" {
+  var ledger = ledger_after([plan()])
+  ledger.withdraw_edition("north", 1, at("20:00:00"))
+  both = each([plan(), altered_plan()], [altered_plan(), plan()])
+  expect ledger.apply_editions(both).size == 3
+  expect ledger.apply_edition(plan()).is_empty()
+  expect credits(ledger) == credits(ledger_after([altered_plan()]))
+
+  // The correction can still be clashed with.
+  expect ledger.apply_editions([plan(), plan("20:01:27")]) fails Clash { .. }
+}
+
+test "a host that still has a withdrawn edition can be polled as before" with crediter {
+  EditionSource.publish("tv.example", plan())
+  EditionSource.publish("tv.example", edition(2, the_day(), []))
+  EditionSource.publish_after(2, "tv.example", patch())
+  EditionSource.publish_after(3, "tv.example", log())
+
+  var ledger = ledger_after([])
+  refresh_editions(edit ledger, EditionSource.read("tv.example", "north", the_day()))
+  expect corrected(ledger.withdraw_edition("north", 2, at("20:00:00"))) == as_planned
+
+  for expected in [[], patch_over_plan, [after_all_three[0], after_all_three[2]], []] {
+    answer = EditionSource.read("tv.example", "north", the_day())
+    expect corrected(refresh_editions(edit ledger, answer)) == expected
+  }
+}
+
+test "an edition that was withdrawn by mistake can come back as two that split its span" {
+  var ledger = ledger_after([plan(), log(), patch()])
+  ledger.withdraw_edition("north", 2, at("20:00:00"))
+  ledger.apply_editions([
+    edition(2, span("06:00:00", "06:00:01"), []),
+    Edition(log().schedule, Span { ..the_day(), start: at("06:00:01") }, 2),
+  ])
+
+  expect credits(ledger) == after_all_three
+  expect ledger.stretches("north", the_day())
+    == ledger_after([plan(), log(), patch()]).stretches("north", the_day())
 }
