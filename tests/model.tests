@@ -16,6 +16,7 @@ type Length = Int where 1 <= it <= 80
 type Burst = Int where 1 <= it <= 8
 type Interval = Int where 8 <= it <= 12
 type Number = Int where -2 <= it <= 3
+type Choice = Int where 0 <= it <= 7
 
 // A piece with no show is a gap in the schedule.
 data Piece { show: Show?, length: Length }
@@ -37,6 +38,8 @@ type Step =
   | issue(Draft)
   | answer(List<Draft>)
   | resend(Station, Draft?)
+  | withdraw(Station, Number, Time)
+  | withdraw_one(Choice, Length)
 
 data Issue { channel: Channel, number: Int, start: Int, end: Int, slots: List<Slot> }
 
@@ -44,6 +47,7 @@ type Model {
   samples: List<Sample> = [],
   slots: Map<Channel, List<Slot>> = Map(),
   issues: List<Issue> = [],
+  withdrawn: List<Issue> = [],
 }
 
 fn Model.decider(self, channel: Channel, second: Int) -> Issue? {
@@ -166,8 +170,9 @@ fn clash(a: Issue, b: Issue) -> Bool {
 
 fn apply_issues(edit ledger: Ledger, edit model: Model, issues: [Issue]) {
   editions = issues.map(issue => issue.edition())
-  all = model.issues + issues
-  if issues.first_where(issue => all.any(other => clash(issue, other))) is some(refused) {
+  standing = issues.filter(issue => not model.withdrawn.has(issue))
+  all = model.issues + standing
+  if standing.first_where(issue => all.any(other => clash(issue, other))) is some(refused) {
     expect ledger.apply_editions(editions) fails crediter.Clash {
       channel: refused.channel,
       number: refused.number,
@@ -177,8 +182,27 @@ fn apply_issues(edit ledger: Ledger, edit model: Model, issues: [Issue]) {
   }
 
   earlier = model.everything()
-  for issue in issues { model.issues.push_unique(issue) }
+  for issue in standing { model.issues.push_unique(issue) }
   expect_corrections(ledger.apply_editions(editions), earlier, model)
+}
+
+fn withdraw(edit ledger: Ledger, edit model: Model, channel: Channel, number: Int, second: Int) {
+  at = Second(second)
+  position = model.issues.find_where(issue => {
+    issue.channel == channel and issue.number == number and issue.start <= second < issue.end
+  }) else {
+    expect ledger.withdraw_edition(channel, number, at) fails crediter.NoSuchEdition {
+      channel,
+      number,
+      at,
+    }
+
+    return
+  }
+
+  earlier = model.everything()
+  model.withdrawn.push(model.issues.remove(position))
+  expect_corrections(ledger.withdraw_edition(channel, number, at), earlier, model)
 }
 
 fn Model.stretches(self, channel: Channel, start: Int, end: Int) -> List<Stretch> {
@@ -197,7 +221,7 @@ fn Model.stretches(self, channel: Channel, start: Int, end: Int) -> List<Stretch
   stretches
 }
 
-test "any run of samples, revisions and editions is credited as the model says" (
+test "any run of samples, revisions, editions and withdrawals is credited as the model says" (
   steps: List<Step>,
   from: Time,
   to: Time,
@@ -227,9 +251,19 @@ test "any run of samples, revisions and editions is credited as the model says" 
       :issue(draft) => apply_issues(edit ledger, edit model, [draft.issue()])
       :answer(drafts) => apply_issues(edit ledger, edit model, drafts.map(draft => draft.issue()))
       :resend(station, added) => {
-        var issues = model.issues.filter(issue => issue.channel == Channel(station.name)).reversed()
+        sent = model.issues + model.withdrawn
+        var issues = sent.filter(issue => issue.channel == Channel(station.name)).reversed()
         if added is some(draft) { issues += [draft.issue(), draft.issue()] }
         apply_issues(edit ledger, edit model, issues)
+      }
+      :withdraw(station, number, second) => {
+        withdraw(edit ledger, edit model, Channel(station.name), number, second)
+      }
+      // A withdrawal that's drawn freely seldom fits, so this one is aimed at an edition.
+      :withdraw_one(choice, offset) => if not model.issues.is_empty() {
+        issue = model.issues[choice % model.issues.size]
+        second = issue.start + offset % (issue.end - issue.start)
+        withdraw(edit ledger, edit model, issue.channel, issue.number, second)
       }
     }
   }
