@@ -1,5 +1,6 @@
 // Runs a year of daily editions through the package: a plan, a log and a patch for each day of 20
 // channels, which is 21,900 editions. 20 homes each watch four hours a day, or ten million samples.
+// Then every day's log is withdrawn.
 
 import crediter { Channel, Edition, Home, Ledger, Program, Sample, Schedule, Second, Slot, Span }
 
@@ -72,6 +73,26 @@ fn main() {
     if stretches.size != 2 * days + 1 { panic("the days' logs weren't joined") }
   }
 
+  check_credits(ledger, "Log")
+  for channel in 0..channels { withdraw_logs(edit ledger, channel) }
+  check_credits(ledger, "Plan")
+}
+
+// Each log is named by a second that the patch decides.
+fn withdraw_logs(edit ledger: Ledger, channel: Int) {
+  for day in 0..days {
+    corrections = ledger.withdraw_edition(channel_of(channel), 2, half_hours(day, 40, 42).start)
+    if corrections.size != homes / channels * 3 * 60 {
+      panic("a withdrawal corrected the wrong number of minutes")
+    }
+  }
+
+  year = List.filled_by(days, day => editions_of(channel, day)).flat_map(three => three)
+  if not ledger.apply_editions(year).is_empty() { panic("a withdrawn log came back") }
+}
+
+// The patch has one of each day's four hours, and this program has the rest.
+fn check_credits(ledger: Ledger, program: Program) {
   var seconds = Map<Program?, Int>()
   for minute in ledger.minutes() {
     for viewing in ledger.report(minute) {
@@ -80,7 +101,7 @@ fn main() {
   }
 
   hour = homes * days * 3600
-  if seconds != Map.of_pairs([(some(Program("Log")), 3 * hour), (some(Program("Patch")), hour)]) {
+  if seconds != Map.of_pairs([(some(program), 3 * hour), (some(Program("Patch")), hour)]) {
     panic("the wrong editions were credited")
   }
 }
