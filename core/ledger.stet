@@ -52,7 +52,9 @@ fn log_of(
 pub fn Ledger.new() -> Ledger {
   claim every sample: Sample { not result.has_sample(sample) }
   claim every channel: Channel {
-    result.plain_slots_of(channel).is_empty() and result.editions_of(channel).is_empty()
+    result.plain_slots_of(channel).is_empty()
+      and result.editions_of(channel).is_empty()
+      and result.withdrawn_from(channel).is_empty()
   }
 
   Ledger { logs: Map(), timelines: Map() }

@@ -24,7 +24,7 @@ pub fn Ledger.apply_edition(edit self, edition: Edition) -> ignorable List<Corre
     @is_reissue_of(old self, [edition]) and corrects_exactly(result, old self, self)
   }
 
-  claim if (old self).has_edition(edition) {
+  claim if (old self).is_repeat(edition) {
     succeeds and result.is_empty() and identical(self, old self)
   }
 
@@ -45,7 +45,7 @@ pub fn Ledger.apply_editions(edit self, editions: [Edition]) -> ignorable List<C
     }
   }
 
-  claim if fails or every edition in editions { (old self).has_edition(edition) } {
+  claim if fails or every edition in editions { (old self).is_repeat(edition) } {
     identical(self, old self)
   }
 
@@ -92,7 +92,10 @@ fn Ledger.would_clash(self, edition: Edition, others: [Edition]) -> Bool {
 }
 
 fn Ledger.accept(edit self, editions: [Edition]) {
-  proved require every edition in editions { not @has_clash(edition, editions) }
+  proved require every edition in editions {
+    not @has_withdrawn(edition) and not @has_clash(edition, editions)
+  }
+
   claim @is_reissue_of(old self, editions)
   claim if editions.is_empty() { identical(self, old self) }
 
@@ -193,18 +196,28 @@ pub spec fn Ledger.has_edition(self, edition: Edition) -> Bool {
   @editions_of(edition.schedule.channel).has(edition)
 }
 
-// Whether the edition clashes with an accepted one, or with one of the others.
+// Whether the edition was accepted before, even if it's been withdrawn since.
+pub spec fn Ledger.is_repeat(self, edition: Edition) -> Bool {
+  @has_edition(edition) or @has_withdrawn(edition)
+}
+
+// Whether the edition clashes with an accepted one, or with one of the others. Withdrawn ones don't
+// count, on either side.
 pub spec fn Ledger.has_clash(self, edition: Edition, others: [Edition]) -> Bool {
-  (any other in others { clash(edition, other) })
+  if @has_withdrawn(edition) { return false }
+
+  (any other in others { clash(edition, other) and not @has_withdrawn(other) })
     or any other in @editions_of(edition.schedule.channel) { clash(edition, other) }
 }
 
-// Whether this is the other ledger, with these editions added.
+// Whether this is the other ledger, with these editions added, except for any that it's withdrawn.
 pub spec fn Ledger.is_reissue_of(self, other: Ledger, editions: [Edition]) -> Bool {
   identical(@logs, other.logs)
     and (every channel: Channel { @plain_slots_of(channel) == other.plain_slots_of(channel) })
     and every edition: Edition {
-      @has_edition(edition) == (other.has_edition(edition) or editions.has(edition))
+      is_added = editions.has(edition) and not other.has_withdrawn(edition)
+      @has_edition(edition) == (other.has_edition(edition) or is_added)
+        and @has_withdrawn(edition) == other.has_withdrawn(edition)
     }
 }
 

@@ -162,6 +162,7 @@ pub spec fn Ledger.credits_alike(self, other: Ledger, home: Home, minute: Minute
 pub spec fn Ledger.is_revision_of(self, other: Ledger, schedule: Schedule) -> Bool {
   identical(@logs, other.logs) and every channel: Channel {
     @editions_of(channel) == other.editions_of(channel)
+      and @withdrawn_from(channel) == other.withdrawn_from(channel)
       and if channel == schedule.channel {
         @timelines.get(channel)?.plain == schedule
       } else {

@@ -17,7 +17,10 @@ pub type Timeline {
   claim every a in @editions {
     every b in @editions { not clash(a, b) }
   }
+  claim @editions.all_distinct(edition => edition)
+  claim every edition in @editions { not @withdrawn.has(edition) }
   claim are_in_order(@handovers)
+  claim every edition in @editions { has_edges(@handovers, edition.span) }
   claim every handover in @handovers { handover.decider is not some(at) or at < @editions.size }
   claim every second: Int {
     is_decider(decider_at(@handovers, second), @editions, second)
@@ -44,7 +47,8 @@ pub fn Timeline.replace_plain(edit self, take schedule: Schedule) {
 pub fn Timeline.add(edit self, take edition: Edition) {
   proved require edition.schedule.channel == @plain.channel
   proved require every other in @editions { not clash(edition, other) }
-  claim @plain == old @plain
+  proved require not @withdrawn.has(edition)
+  claim @plain == old @plain and @withdrawn == old @withdrawn
   claim every other: Edition {
     @editions.has(other) == (other == old edition or (old @editions).has(other))
   }
@@ -53,6 +57,9 @@ pub fn Timeline.add(edit self, take edition: Edition) {
 
   cut_at(edit @handovers, edition.span.start)
   cut_at(edit @handovers, edition.span.end)
+  prove has_edges(@handovers, edition.span)
+  prove every other in @editions { has_edges(@handovers, other.span) }
+
   hand_over(edit @handovers, edition, @editions)
   @editions.push(edition)
 }
@@ -65,6 +72,7 @@ fn hand_over(edit handovers: List<Handover>, edition: Edition, others: [Edition]
   }
 
   claim handovers.size == (old handovers).size
+  claim every span: Span { has_edges(handovers, span) == has_edges(old handovers, span) }
   claim every i, before in old handovers {
     wins = edition.spans(Int(before.at))
       and (before.decider is not some(at) or others[at].number < edition.number)
@@ -82,13 +90,31 @@ fn hand_over(edit handovers: List<Handover>, edition: Edition, others: [Edition]
 // handovers at its edges stay, since other editions may share them.
 pub fn Timeline.withdraw(edit self, edition: Edition) {
   proved require @editions.has(edition)
+  claim @plain == old @plain and @withdrawn == old @withdrawn + [edition]
+  claim every other: Edition {
+    @editions.has(other) == (other != edition and (old @editions).has(other))
+  }
 
   position = @editions.find(edition) else panic("the caller found this edition here")
   @withdrawn.push(@editions.remove(position))
-  for edit handover in @handovers {
+  hand_back(edit @handovers, position, @editions)
+}
+
+// Mends the handovers, now that the edition at this position has been taken from among the others.
+fn hand_back(edit handovers: List<Handover>, position: Size, others: [Edition]) {
+  claim handovers.size == (old handovers).size
+  claim every i, before in old handovers {
+    handovers[i].at == before.at and match before.decider {
+      some(at) if at == position => is_decider(handovers[i].decider, others, Int(before.at))
+      some(at) if at > position => handovers[i].decider == at - 1
+      else => handovers[i].decider == before.decider
+    }
+  }
+
+  for edit handover in handovers {
     at = handover.decider else continue
     if at == position {
-      handover.decider = find_decider(@editions, Int(handover.at))
+      handover.decider = find_decider(others, Int(handover.at))
     } else if at > position {
       handover.decider = at - 1
     }
@@ -97,8 +123,12 @@ pub fn Timeline.withdraw(edit self, edition: Edition) {
 
 // Returns the position of the edition that decides this second, without the index.
 fn find_decider(editions: [Edition], second: Int) -> Size? {
+  claim is_decider(result, editions, second)
+
   var decider: Size? = none
   for at, edition in editions {
+    invariant is_decider(decider, editions[..at], second)
+
     is_higher = decider is not some(best) or editions[best].number < edition.number
     if edition.span.covers(second) and is_higher { decider = at }
   }
@@ -204,6 +234,11 @@ spec fn are_in_order(handovers: [Handover]) -> Bool {
   every i, handover in handovers {
     every j in 0..i { handovers[j].at < handover.at }
   }
+}
+
+spec fn has_edges(handovers: [Handover], span: Span) -> Bool {
+  (any handover in handovers { handover.at == span.start })
+    and any handover in handovers { handover.at == span.end }
 }
 
 spec fn decider_at(handovers: [Handover], second: Int) -> Size? {

@@ -20,16 +20,124 @@ pub fn Ledger.withdraw_edition(
   number: Int,
   at: Second,
 ) -> ignorable List<Correction> fails NoSuchEdition {
+  spec editions = (old self).editions_of(channel)
+  claim succeeds == any named in editions { named.number == number and named.spans(Int(at)) }
+  claim if fails {
+    fails NoSuchEdition { channel, number, at } and identical(self, old self)
+  }
+
+  claim if succeeds { corrects_exactly(result, old self, self) }
+  claim every named in editions {
+    if named.number == number and named.spans(Int(at)) { @is_withdrawal_from(old self, named) }
+  }
+
   edition = @accepted_for(channel)
       .first_where(edition => edition.number == number and edition.span.covers(Int(at)))
     else fail NoSuchEdition { channel, number, at }
 
+  spec unrevised = self
+  spec withdrawn = edition
   spanned = @spanned_by([edition])
   earlier = spanned.map(((minute, home)) => @credits(home, minute))
   @timelines[channel].withdraw(edition)
+  proof minutes_outside_stay(unrevised, self, withdrawn)
+
+  // Each of those minutes was credited before the edition was withdrawn.
+  prove every i, before in earlier {
+    spanned[i] == (before.minute, before.home) and unrevised.agrees_with(before)
+  }
+
   @corrections_to(earlier)
 }
 
 fn Ledger.is_withdrawn(self, edition: Edition) -> Bool {
+  claim result == @has_withdrawn(edition)
+
   @timelines.get(edition.channel()) is some(timeline) and timeline.withdrawn.has(edition)
+}
+
+// The claims are written in terms of these definitions.
+
+pub spec fn Ledger.withdrawn_from(self, channel: Channel) -> [Edition] {
+  if @timelines.get(channel) is some(timeline) { timeline.withdrawn } else { [] }
+}
+
+pub spec fn Ledger.has_withdrawn(self, edition: Edition) -> Bool {
+  @withdrawn_from(edition.schedule.channel).has(edition)
+}
+
+// Whether this is the other ledger, with just this edition withdrawn.
+pub spec fn Ledger.is_withdrawal_from(self, other: Ledger, withdrawn: Edition) -> Bool {
+  identical(@logs, other.logs)
+    and (every channel: Channel { @plain_slots_of(channel) == other.plain_slots_of(channel) })
+    and every edition: Edition {
+      @has_edition(edition) == (other.has_edition(edition) and edition != withdrawn)
+        and @has_withdrawn(edition) == (other.has_withdrawn(edition) or edition == withdrawn)
+    }
+}
+
+// A second keeps its deciding edition unless that's the one that was withdrawn.
+pub proof fn other_deciders_stay(
+  unrevised: Ledger,
+  revised: Ledger,
+  withdrawn: Edition,
+  channel: Channel,
+  second: Int,
+) {
+  require revised.is_withdrawal_from(unrevised, withdrawn)
+
+  spec before = deciding(unrevised.editions_of(channel), second)
+
+  require before != withdrawn
+
+  claim deciding(revised.editions_of(channel), second) == before
+
+  prove every edition in revised.editions_of(channel) {
+    revised.has_edition(edition) and unrevised.editions_of(channel).has(edition)
+  }
+
+  if before is some(decider) {
+    prove unrevised.has_edition(decider) and revised.editions_of(channel).has(decider)
+    if deciding(revised.editions_of(channel), second) is some(after) {
+      prove after.number == decider.number
+      prove not clash(after, decider)
+    }
+  }
+}
+
+proof fn minutes_outside_stay(unrevised: Ledger, revised: Ledger, withdrawn: Edition) {
+  require revised.is_withdrawal_from(unrevised, withdrawn)
+  claim every home: Home {
+    every minute: Minute {
+      unrevised.is_spanned([withdrawn], home, minute)
+        or revised.credits_alike(unrevised, home, minute)
+    }
+  } by {
+    minute_outside_stays(unrevised, revised, withdrawn, home, minute)
+  }
+}
+
+proof fn minute_outside_stays(
+  unrevised: Ledger,
+  revised: Ledger,
+  withdrawn: Edition,
+  home: Home,
+  minute: Minute,
+) {
+  require revised.is_withdrawal_from(unrevised, withdrawn)
+  claim unrevised.is_spanned([withdrawn], home, minute)
+    or revised.credits_alike(unrevised, home, minute)
+
+  if not unrevised.is_spanned([withdrawn], home, minute) {
+    log = log_of(revised.logs, home, minute)
+
+    prove every second in minute.start()..minute.end() {
+      crediting.watched_at(log, revised.timelines, second)
+        == crediting.watched_at(log, unrevised.timelines, second)
+    } by {
+      if log.channel_at(second) is some(channel) {
+        other_deciders_stay(unrevised, revised, withdrawn, channel, second)
+      }
+    }
+  }
 }
