@@ -6,7 +6,7 @@ import ./crediter { EditionSource, ScheduleSource, refresh, refresh_editions }
 import ./core/edition as editing { Edition, Span }
 import ./core/ledger as ledgers { Ledger, Sample }
 import ./core/schedule as schedules { Schedule, Slot }
-import ./core/terms { Channel, Home, Minute }
+import ./core/terms { Channel, Home, Minute, Second }
 import ./core/viewing as viewings { Airing }
 
 // Slots make the same schedule whatever order they're listed in.
@@ -118,21 +118,74 @@ pub proof fn highest_edition_counts(ledger: Ledger, edition: Edition, second: In
   claim ledger.slots_at(channel, second) == edition.schedule.slots
 }
 
-// An accepted edition is a repeat from then on, whatever else has come in between.
+// An accepted edition is a repeat from then on, whatever has come or been withdrawn in between.
 pub fn issue_twice(
   edit ledger: Ledger,
   edition: Edition,
   others: [Edition],
   schedule: Schedule,
+  channel: Channel,
+  number: Int,
+  at: Second,
 ) -> ProofOnly<Bool> {
   claim result
 
   _ = ledger.apply_edition(edition) catch _ { return proof_only(true) }
+  _ = ledger.withdraw_edition(channel, number, at) catch _ {}
   _ = ledger.apply_editions(others) catch _ {}
   ledger.apply(schedule)
   spec before = ledger
   corrections = ledger.apply_edition(edition) catch _ { return proof_only(false) }
   proof_only(corrections.is_empty() and identical(ledger, before))
+}
+
+// A withdrawal changes what was on only in seconds that the named edition decided. It never changes
+// how long a home viewed, or which channel it was on.
+pub fn withdraw(
+  edit ledger: Ledger,
+  channel: Channel,
+  number: Int,
+  at: Second,
+  home: Home,
+  airing: Airing,
+  minute: Minute,
+  second: Int,
+) {
+  spec decider = editing.deciding((old ledger).editions_of(airing.channel), second)
+  claim if ledger.was_on_air(airing, second) != (old ledger).was_on_air(airing, second) {
+    airing.channel == channel
+      and decider is some(edition)
+      and edition.number == number
+      and edition.span.start <= at < edition.span.end
+  }
+
+  claim ledger.credits(home, minute).seconds_viewed
+    == (old ledger).credits(home, minute).seconds_viewed
+  claim ledger.was_tuned_to(home, airing.channel, second)
+    == (old ledger).was_tuned_to(home, airing.channel, second)
+
+  spec unrevised = ledger
+  _ = ledger.withdraw_edition(channel, number, at) catch _ { return }
+  proof if unrevised.editions_of(channel)
+          .first_where(edition => edition.number == number and edition.spans(Int(at)))
+        is some(named)
+      and decider != named {
+    ledgers.other_deciders_stay(unrevised, ledger, named, airing.channel, second)
+  }
+}
+
+// Once a wrong edition is withdrawn, a new one that clashed with nothing else is accepted, even
+// from a source that still has both. The wrong one doesn't come back.
+pub fn mend(edit ledger: Ledger, wrong: Edition, corrected: Edition) {
+  proved require ledger.has_edition(wrong) and not ledger.is_repeat(corrected)
+  proved require every other in ledger.editions_of(corrected.schedule.channel) {
+    other == wrong or not editing.clash(corrected, other)
+  }
+
+  claim succeeds and ledger.has_edition(corrected) and not ledger.has_edition(wrong)
+
+  ledger.withdraw_edition(wrong.schedule.channel, wrong.number, wrong.span.start)
+  ledger.apply_editions([wrong, corrected])
 }
 
 // Whatever a source answers, reading one channel's editions changes no other channel's credits. No
