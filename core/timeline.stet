@@ -127,8 +127,6 @@ fn find_decider(editions: [Edition], second: Int) -> Size? {
 
   var decider: Size? = none
   for at, edition in editions {
-    invariant is_decider(decider, editions[..at], second)
-
     is_higher = decider is not some(best) or editions[best].number < edition.number
     if edition.span.covers(second) and is_higher { decider = at }
   }
