@@ -39,6 +39,7 @@ demo/main.stet is a longer example, with real dates, a schedule source and a rev
 | `ledger.apply_edition(edition)` | Lays it over the lower editions and the plain schedule, and returns corrections as `apply` does. Fails with a `Clash`. |
 | `ledger.apply_editions(editions)` | The same for several, as one step. If any clashes, none is applied. |
 | `refresh_editions(edit ledger, answer)` | Applies the answer of `EditionSource.read(host, channel, span)` in that way, or fails if the read did. |
+| `ledger.withdraw_edition(channel, number, at)` | Withdraws the edition with that number whose span has the second `at`, and returns corrections as `apply` does. Fails with `NoSuchEdition`. |
 | `ledger.stretches(channel, span)` | Lists the span's stretches in order. Each has a `start`, an `end` and the deciding edition's `number`, or none. |
 | `ledger.credits(home, minute)` | Returns a `Viewing`: the seconds viewed, and the seconds of each channel and program. |
 | `ledger.minutes()`, `ledger.report(minute)` | List the minutes with any viewing, and each home's `Viewing` for one of them. |
@@ -101,8 +102,7 @@ The plain schedule, which `apply` and `refresh` replace, counts only where no ed
 
 Editions of a channel may share a number if their spans don't overlap. One with the same number, span
 and slots as an accepted one is a repeat, and changes nothing. Any other with the same number and an
-overlapping span is a `Clash`, even where a higher one has replaced both. An accepted edition can't be
-withdrawn, so mend a wrong one with a higher number.
+overlapping span is a `Clash`, even where a higher one has replaced both.
 
 To read editions from a host, provide the port `EditionSource`. It answers with the channel's editions
 that overlap the span, each one whole, and every one has to name that channel, or the read panics.
@@ -136,33 +136,71 @@ test "a plan that comes late doesn't undo the patch" with crediter {
 With a year of editions, three for each day, reporting takes about a tenth longer than with a plain
 schedule. Applying a new edition credits again the channel's viewing in its span, and a repeat doesn't.
 
+## Mending a wrong edition
+Withdraw it, and apply the corrected one under the same number. A higher number of your own could
+clash with the broadcaster's next.
+
+Name the edition by its channel, its number and any one second of its span, such as the start of one of
+its stretches. It doesn't matter if a higher edition decides that second. Each second that it decided
+goes to the highest-numbered remaining edition whose span has it, or else to the plain schedule.
+Editions with the same number for other spans stay.
+
+```stet
+import panel/crediter { Edition, Ledger, Program, Sample, Schedule, Slot, Span }
+
+test "a log that was cut off is replaced by the whole one" {
+  hour = Span { start: 0, end: 3600 }
+  news = Slot { program: "News", start: 0, end: 600 }
+  film = Slot { program: "Film", start: 600, end: 3600 }
+
+  var ledger = Ledger()
+  ledger.record(Sample { home: "ames", at: 600, channel: "north" })
+  ledger.apply_edition(Edition(Schedule("north", [news]), hour, 2))
+
+  // Each of these two calls returns its own corrections.
+  expect ledger.withdraw_edition("north", 2, hour.start).is_empty()
+  corrections = ledger.apply_edition(Edition(Schedule("north", [news, film]), hour, 2))
+  expect corrections[0].after.credits.keys()[0].program == Program("Film")
+}
+```
+
+**A withdrawal is final.** If the same edition comes again, from a source or from you, it's a repeat:
+it changes nothing, and clashes with nothing. So you can go on polling a host that still has it. If you
+withdraw one by mistake, split its span in two, and apply each part with its slots under that number.
+
 ## What's proved
 - For every home and minute, the credits add up to exactly the seconds viewed, which are at most 60.
   `adds_up` is true just when they do, for any `Viewing`.
 - A second counts as viewed, once, if the home has a sample at it or in the nine before. The latest
   such sample gives its channel.
 - Each program gets exactly the seconds in which the home was on its channel and it was on air. What's
-  on air is what the highest-numbered edition whose span has that second says, or the plain schedule
-  if there's none.
-- So credits depend only on the home's accepted samples, the channel's accepted editions and its latest
+  on air is what the highest-numbered remaining edition whose span has that second says, or the plain
+  schedule if there's none.
+- So credits depend only on the home's accepted samples, the channel's remaining editions and its latest
   plain schedule, and not on when or how often they arrived. Order does decide which of two
-  conflicting samples or clashing editions is accepted, and which plain schedule is the latest.
+  conflicting samples or clashing editions is accepted, which edition a withdrawal finds, and which
+  plain schedule is the latest.
 - No channel is credited unless that home has a sample of it that falls in the minute, and no program
   unless that channel has a slot for it there.
 - A plain schedule changes only its own channel's credits, in minutes that overlap a slot that it
   added, removed or altered. It never changes the seconds viewed, or the editions.
 - An edition never changes a second of another channel, one outside its span, or one that a higher
   edition decides. Nor does it change the seconds viewed, or the plain schedule.
-- Every call that applies a schedule or editions returns one true correction for every home and minute
-  in which any program's seconds changed, and for no other, by minute and then by home. A change in
-  just the order of a minute's programs gets none.
-- Applying the plain schedule that a channel already has, or an edition that was accepted before,
-  changes nothing, whatever order its slots were listed in.
+- A withdrawal is refused just when no remaining edition of the channel has that number and that second
+  in its span. The refusal has the channel and the number, and changes nothing. Otherwise that edition
+  goes, and no other.
+- A withdrawal changes only the seconds that the edition decided. It never changes the seconds viewed,
+  or the plain schedule.
+- Every call that applies a schedule or editions, or withdraws one, returns one true correction for
+  every home and minute in which any program's seconds changed, and for no other, by minute and then
+  by home. A change in just the order of a minute's programs gets none.
+- Applying the plain schedule that a channel already has, or an edition that was accepted before, even
+  a withdrawn one, changes nothing, whatever order its slots were listed in.
 - An edition can't be made just when its span has no length or a slot is wholly outside it, and then
   the refusal names that span or such a slot.
 - Editions are refused just when one clashes with an accepted one, or with another in the same step.
-  The refusal has the channel and number of one that does, and changes nothing. Otherwise all of them
-  are accepted.
+  Withdrawn ones don't count. The refusal has the channel and number of one that clashes, and changes
+  nothing. Otherwise all of them are accepted, except that withdrawn ones stay withdrawn.
 - Stretches cover their span exactly and in order, no neighbors have the same number or both none, and
   each has the number that decides every one of its seconds. A span with no length has none.
 - A sample is refused just when its home has another channel at that second, and the refusal names
@@ -184,7 +222,7 @@ schedule. Applying a new edition credits again the channel's viewing in its span
 
 The proofs start from the samples, schedules and editions that you pass in, so these are up to you:
 - Check that a download is whole. CSV that was cut right after a line break may read as a shorter
-  schedule. If you make an edition of that, the whole one then clashes with it.
+  schedule. If you make an edition of that, the whole one clashes with it until you withdraw it.
 - If a CSV has several channels' rows, see that its column is named exactly `channel`. One named
   `Channel` is ignored like any other, and then every row goes to the channel that you named.
 - Finish one read of a channel's plain schedule before you start the next, or an older answer may undo
@@ -198,4 +236,4 @@ The proofs start from the samples, schedules and editions that you pass in, so t
 - The fake sources, with tasks that use them at the same time. The one for plain schedules is also
   compared with a model.
 - The 60-second limit on a read, and the wording of the error messages.
-- That the three examples above run in a program that adds the package with no grants.
+- That the four examples above run in a program that adds the package with no grants.

@@ -1,5 +1,5 @@
 #!/bin/sh
-# Adds the package to a new program, with no grants, and runs README.md's three examples there.
+# Adds the package to a new program, with no grants, and runs README.md's four examples there.
 set -eu
 
 package=$PWD
@@ -22,7 +22,7 @@ tmp/example > tmp/printed
 printf 'News 25\nQuiz 35\n' | diff - tmp/printed
 
 mkdir tests
-for n in 2 3; do
+for n in 2 3 4; do
   example $n > tests/example_$n.tests
   grep -q '^test ' tests/example_$n.tests
 done
