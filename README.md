@@ -169,56 +169,67 @@ it changes nothing, and clashes with nothing. So you can go on polling a host th
 withdraw one by mistake, split its span in two, and apply each part with its slots under that number.
 
 ## What's proved
+**Credits**
 - For every home and minute, the credits add up to exactly the seconds viewed, which are at most 60.
-  `adds_up` is true just when they do, for any `Viewing`.
-- A second counts as viewed, once, if the home has a sample at it or in the nine before. The latest
-  such sample gives its channel.
-- Each program gets exactly the seconds in which the home was on its channel and it was on air. What's
-  on air is what the highest-numbered remaining edition whose span has that second says, or the plain
-  schedule if there's none.
-- So credits depend only on the home's accepted samples, the channel's remaining editions and its latest
-  plain schedule, and not on when or how often they arrived. Order does decide which of two
-  conflicting samples or clashing editions is accepted, which edition a withdrawal finds, and which
-  plain schedule is the latest.
+  For any `Viewing`, `adds_up` tells you correctly whether its credits add up.
+- A second counts as viewed, once, if the home has a sample at it or in the nine seconds before. The
+  latest such sample gives its channel.
+- Each program gets exactly the seconds in which the home was on its channel and it was on air. The
+  highest-numbered edition whose span has the second says what was on air, leaving out withdrawn ones.
+  If there's none, the plain schedule does.
 - No channel is credited unless that home has a sample of it that falls in the minute, and no program
   unless that channel has a slot for it there.
+- Credits depend only on the home's accepted samples, the editions that remain and the latest plain
+  schedules, and not on when or how often they arrived. Order does decide which of two conflicting
+  samples or clashing editions is accepted, which edition a withdrawal finds, and which plain schedule
+  is the latest.
+- `minutes` and `report` list every minute and home with any viewing, once and in order, and no other.
+- Stretches cover their span exactly and in order, and each has the number of the edition that decides
+  all of its seconds, or none if no edition does. Neighbors always differ in that. A span with no length
+  has no stretches.
+
+**What a call changes**
+- A new sample changes only its own home's credits, in the minutes that it falls in.
 - A plain schedule changes only its own channel's credits, in minutes that overlap a slot that it
-  added, removed or altered. It never changes the seconds viewed, or the editions.
+  added, removed or altered. It leaves the editions alone.
 - An edition never changes a second of another channel, one outside its span, or one that a higher
-  edition decides. Nor does it change the seconds viewed, or the plain schedule.
-- A withdrawal is refused just when no remaining edition of the channel has that number and that second
-  in its span. The refusal has the channel and the number, and changes nothing. Otherwise that edition
-  goes, and no other.
-- A withdrawal changes only the seconds that the edition decided. It never changes the seconds viewed,
-  or the plain schedule.
-- Every call that applies a schedule or editions, or withdraws one, returns one true correction for
-  every home and minute in which any program's seconds changed, and for no other, by minute and then
-  by home. A change in just the order of a minute's programs gets none.
-- Applying the plain schedule that a channel already has, or an edition that was accepted before, even
-  a withdrawn one, changes nothing, whatever order its slots were listed in.
-- An edition can't be made just when its span has no length or a slot is wholly outside it, and then
-  the refusal names that span or such a slot.
-- Editions are refused just when one clashes with an accepted one, or with another in the same step.
-  Withdrawn ones don't count. The refusal has the channel and number of one that clashes, and changes
-  nothing. Otherwise all of them are accepted, except that withdrawn ones stay withdrawn.
-- Stretches cover their span exactly and in order, no neighbors have the same number or both none, and
-  each has the number that decides every one of its seconds. A span with no length has none.
-- A sample is refused just when its home has another channel at that second, and the refusal names
-  that channel. A new one changes only its own home's minutes that it falls in. A repeat, a refusal or
-  a failed read changes nothing.
-- A schedule is refused just when slots overlap or one has no length, and the refusal names slots that
-  are at fault.
-- `refresh` and `refresh_editions` fail with `unknown_channel` or `failed` just when the source said
-  so. A read that timed out, was canceled, broke or was cut short is `no_answer`.
+  edition decides. It leaves the plain schedule alone.
+- A withdrawal takes away just the edition that you named, and changes only the seconds that it decided.
+  It leaves the plain schedule alone.
+- No schedule, edition or withdrawal changes the seconds viewed. Each returns one true correction for
+  every home and minute whose credits changed, and for no other, by minute and then by home. A change in
+  just the order of a minute's programs gets none.
+- A repeat changes nothing. That's a sample that's already recorded, the plain schedule that a channel
+  already has, or an edition that was accepted before, even one that's been withdrawn. It doesn't matter
+  what order the slots were listed in.
+- A refusal or a failed read changes nothing.
 - Reading and refreshing one channel, from either source, changes no other channel's credits. That
   rests on the answer naming the right channel, which is checked on every read.
-- `parse_schedule` gives the schedule the channel that you named, and exactly the slots that were read
-  from the text. If the rows have channels, those are the slots of all its own rows and no others,
-  and rows with none for it are refused. Finding the `channel` column, and reading the rows, are only
-  tested.
-- `parse_schedule` refuses all text that doesn't end in a line break. That it refuses a cut after a
-  line break inside quotes is only tested.
-- `minutes` and `report` list every minute and home with any viewing, once and in order, and no other.
+
+**What's refused**
+- A sample is refused just when its home has another channel at that second, and the refusal names
+  that channel.
+- A schedule is refused just when slots overlap or one has no length, and the refusal names slots that
+  are at fault.
+- Making an edition fails just when its span has no length or a slot is wholly outside it, and the
+  refusal names that span or such a slot.
+- Applying editions fails just when one clashes with an accepted one, or with another in the same call.
+  Otherwise all of them are accepted. Withdrawn ones clash with nothing, and stay withdrawn.
+- A clash is reported as a `Clash`, with the channel and number of an edition that clashes. That's proved
+  for `apply_edition` and `apply_editions`, and only tested for `refresh_editions`.
+- A withdrawal is refused just when no remaining edition of the channel has that number and that second
+  in its span. The refusal has the channel and the number.
+- If a source answers `unknown_channel` or `failed`, `refresh` and `refresh_editions` fail with the same.
+  They never call a channel unknown unless the source did. A read that timed out, was canceled, broke or
+  was cut short fails with `no_answer`.
+
+**CSV**
+- `parse_schedule` gives the schedule the channel that you named.
+- If there's a `channel` column, the schedule has the slots of all that channel's rows, and no others.
+  Text that only has other channels' rows is refused. Finding the column and reading each row are only
+  tested, and so is using every row when there's no such column.
+- Text that doesn't end in a line break is refused. Refusing a cut after a line break inside quotes is
+  only tested.
 
 The proofs start from the samples, schedules and editions that you pass in, so these are up to you:
 - Check that a download is whole. CSV that was cut right after a line break may read as a shorter
