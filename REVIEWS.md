@@ -63,3 +63,71 @@ All of it was from a separate program that added the package, and it behaved as 
 In a scratch copy, two slips still proved: `refresh_editions` reporting a clash as `failed`, and
 `parse_schedule` dropping rows from CSV that has no `channel` column. The committed code does neither,
 and tests cover both. README.md should call them only tested, and the next commit has it do so.
+
+## 7 January 2027, a second review, at af4d037
+The code hasn't changed since the review above, so its bug and its gaps still stand. I found one more
+bug, also about speed, and a way to withdraw the wrong edition by following README.md. I found no wrong
+credit or correction, and no panic.
+
+### Bug: re-crediting the same viewing takes minutes when it's spread over many channels
+**Input.** README.md's week: 1,000 homes, each with a sample every ten seconds from 18:00 to 22:00 for
+seven days. Home h always watches channel h mod N. Record the samples. Then, for each day and channel,
+call `apply_edition` with a number 1 and then a number 2. Each spans the day with 48 half-hour slots,
+and the two have different program names. The program was made by `stet build`.
+
+**Right answer.** 3,360,000 corrections in about 7 s, whatever N is. The samples and the number of
+corrections are the same for every N, and each edition concerns only its own channel's viewers.
+Recording and reporting take about 2 s each for any N. README.md's advice to apply schedules first
+can't help, since logs and corrections come after air.
+
+**What it did.** It returned that many corrections, but took up to three and a half minutes. The last
+column has one `apply` of a week's plain schedule for each channel, in place of the editions.
+
+| Channels | Two editions a day | One plain schedule |
+|-|-|-|
+| 1 | 7 s | 4 s |
+| 20 | 20 s | 8 s |
+| 100 | 83 s | 44 s |
+| 300 | 210 s | 89 s |
+
+This isn't the bug above, which needs no samples, and goes away when each edition has its own call.
+
+### For the owner to decide
+These follow from the ticket or README.md, so I don't count them as bugs. I saw each one.
+
+1. **Withdrawing at the start of a stretch can take the day before's edition, for good.** The ticket and
+   README.md both suggest naming an edition by "the start of one of its stretches". But neighboring
+   editions with the same number share one stretch, and daily logs are such neighbors.
+   - Apply a good number 2 for 06:00 on 7 January to 06:00 on the 8th, and a wrong number 2 for the 24
+     hours after that. Ask for the stretches of 8 January, midnight to midnight. There's one, numbered 2.
+   - Withdraw number 2 at its start. That succeeds, and takes the **good** log. The evening of the 7th
+     has no program, and the 8th still has the wrong one.
+   - The corrected log is then refused as a clash, and applying the good one again succeeds but does
+     nothing.
+
+   The only warning is the dates of the corrections, which come too late. Should README.md say to name a
+   second that was credited wrongly? Should a caller be able to see an edition's span before withdrawing it?
+2. **A log that's reissued each day for the whole year so far is slow.** With just 10 homes that watch
+   four hours a day for a year, I applied 365 editions one at a time. Each ran from the first day to one
+   day later than the last, and agreed with it on the earlier days. I stopped it after five and a half
+   minutes. README.md does say that an edition's whole span is credited again. This is akin to gap 7 above.
+3. **`adds_up` passes impossible credits.** It's offered for credits that have been stored or adjusted,
+   and it accepts a minute with 600 seconds viewed, whose credits are 700 and -100.
+4. **An invisible character can hide the `channel` column.** If it's the first column, and the text starts
+   with two byte order marks, or with an empty line and then one, south's row goes into north's schedule.
+   This is gap 4 above, but with a header that looks right.
+
+### What else I tried
+All of it was from a separate program that added the package, and it behaved as documented.
+- 5,000 random runs of 120 samples, plain schedules, editions, repeats and withdrawals, with many tied
+  numbers. I kept a copy of the credits from just `record`'s minutes and the corrections. After each
+  accepted step, it matched a second-by-second model of my own.
+- A caller made by `stet release`, with its own `EditionSource` and no `ScheduleSource`, on the real clock.
+  An answer after 61 s was refused, and the next read worked.
+- Saving a report as JSON and reading it back.
+- CSV with columns named `row` and `value`, rows with only a note or spaces, quoted empty rows, stray
+  quotes, semicolons, a change of the clocks, and times written as numbers, dates or 24:00.
+- The ticket's "as fast": the 20-channel week above took 20 to 21 s both before and after withdrawals
+  were added.
+- README.md's memory figure (the week took about 740 MB), and 17,520 patches over one edition for a year
+  (1.3 s to apply them, and 0.5 s to withdraw the one beneath).
