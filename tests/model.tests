@@ -40,6 +40,9 @@ type Step =
   | resend(Station, Draft?)
   | withdraw(Station, Number, Time)
   | withdraw_one(Choice, Length)
+  | mend(Draft)
+  | mend_one(Choice, Draft)
+  | mend_back(Choice)
 
 data Issue { channel: Channel, number: Int, start: Int, end: Int, slots: List<Slot> }
 
@@ -205,6 +208,24 @@ fn withdraw(edit ledger: Ledger, edit model: Model, channel: Channel, number: In
   expect_corrections(ledger.withdraw_edition(channel, number, at), earlier, model)
 }
 
+// The corrected issue ends up in force, and only those that it clashes with go. Half of the time
+// it's done again, as a retry would.
+fn mend(edit ledger: Ledger, edit model: Model, corrected: Issue) {
+  model.withdrawn += model.issues.filter(issue => clash(corrected, issue))
+  model.withdrawn.retain(issue => issue != corrected)
+  model.issues.retain(issue => not clash(corrected, issue))
+  model.issues.push_unique(corrected)
+
+  for _ in 0..1 + corrected.end.floor_mod(2) {
+    _ = ledger.withdraw_edition(
+      corrected.channel,
+      corrected.number,
+      Second(corrected.start),
+    ) catch _ {}
+    _ = ledger.apply_edition(corrected.edition()) catch _ {}
+  }
+}
+
 fn Model.stretches(self, channel: Channel, start: Int, end: Int) -> List<Stretch> {
   var stretches = List<Stretch>()
   for second in start..end {
@@ -221,7 +242,7 @@ fn Model.stretches(self, channel: Channel, start: Int, end: Int) -> List<Stretch
   stretches
 }
 
-test "any run of samples, revisions, editions and withdrawals is credited as the model says" (
+test "any run of samples, revisions, editions, withdrawals and mends is credited as the model says" (
   steps: List<Step>,
   from: Time,
   to: Time,
@@ -264,6 +285,17 @@ test "any run of samples, revisions, editions and withdrawals is credited as the
         issue = model.issues[choice % model.issues.size]
         second = issue.start + offset % (issue.end - issue.start)
         withdraw(edit ledger, edit model, issue.channel, issue.number, second)
+      }
+      :mend(draft) => mend(edit ledger, edit model, draft.issue())
+      // This one takes an edition's channel and number, so it often clashes.
+      :mend_one(choice, draft) => if not model.issues.is_empty() {
+        wrong = model.issues[choice % model.issues.size]
+        corrected = Issue { ..draft.issue(), channel: wrong.channel, number: wrong.number }
+        mend(edit ledger, edit model, corrected)
+      }
+      :mend_back(choice) => {
+        sent = model.withdrawn + model.issues
+        if not sent.is_empty() { mend(edit ledger, edit model, sent[choice % sent.size]) }
       }
     }
   }
