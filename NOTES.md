@@ -1,11 +1,7 @@
 # Notes
 
 ## Open questions
-- **Should there be a way to undo a withdrawal?** The ticket doesn't say what happens when a withdrawn
-  edition comes again, as it will from a host that's polled. By rules 5 and 8 it's a repeat, so it
-  stays withdrawn, whichever call brings it. Otherwise the next read would bring the mistake back, or
-  clash with the corrected edition. The price is that one withdrawn by mistake can only come back in
-  another form, such as two editions with its number that split its span.
+None.
 
 ## Rules that must always hold
 1. For every home and minute, the credits add up to exactly the seconds viewed, in whole seconds.
@@ -16,21 +12,24 @@
    changes. It never changes the seconds viewed, or another channel's credits. For an edition, the
    changed slots are its own and those that it hides.
 5. Applying the same schedule or edition twice changes nothing, even if the edition was withdrawn in
-   between.
+   between. A withdrawn edition that's applied, or read from a source, stays withdrawn.
 6. No second is counted twice, and a late sample changes only its own home's minutes that it falls in.
 7. A refused sample, schedule, edition, answer or withdrawal, or a failed read, changes nothing.
-8. Credits don't depend on the order in which the accepted samples, the accepted editions and the
+8. Credits don't depend on the order in which the accepted samples, the remaining editions and the
    current plain schedules arrived, or on how often they did.
 9. A CSV row that's listed for one channel never gives credit to viewing of another.
 10. CSV that's cut anywhere but right after the header's or a row's line break is refused.
 11. Each second of a channel is decided by the highest-numbered remaining edition whose span has it,
     even if that has no slot there. The plain schedule counts only where no such edition's span does.
-12. An edition never changes a second outside its span, or one that a higher edition decides.
+12. Applying an edition never changes a second outside its span, or one that a higher edition decides.
 13. No two remaining editions of a channel have the same number and overlapping spans, even where a
     higher one has replaced both. A withdrawn edition clashes with nothing.
 14. A source's answer is applied whole or not at all, and corrects each home and minute once at most.
 15. A withdrawal takes away one edition, and changes only the seconds that it decided. It never changes
     the seconds viewed, and reports each home and minute whose credits it changes, and no other.
+16. Replacing is never refused, and leaves the edition given in force, even if it was withdrawn. It
+    withdraws every edition that clashes with that one, whole, and no other. It never changes the seconds
+    viewed, and corrects from before the whole step to after it. Doing it twice is the same as once.
 
 ## Other rules
 - A sample stands for the ten seconds from its time, or until the home's next sample if that's sooner.

@@ -39,6 +39,7 @@ demo/main.stet is a longer example, with real dates, a schedule source and a rev
 | `ledger.apply_edition(edition)` | Lays it over the lower editions and the plain schedule, and returns corrections as `apply` does. Fails with a `Clash`. |
 | `ledger.apply_editions(editions)` | The same for several, as one step. If any clashes, none is applied. |
 | `refresh_editions(edit ledger, answer)` | Applies the answer of `EditionSource.read(host, channel, span)` in that way, or fails if the read did. |
+| `ledger.replace_edition(edition)` | Withdraws every edition that it clashes with and accepts it, as one step, and returns corrections as `apply` does. It's never refused. |
 | `ledger.withdraw_edition(channel, number, at)` | Withdraws the edition with that number whose span has the second `at`, and returns corrections as `apply` does. Fails with `NoSuchEdition`. |
 | `ledger.stretches(channel, span)` | Lists the span's stretches in order. Each has a `start`, an `end` and the deciding edition's `number`, or none. |
 | `ledger.credits(home, minute)` | Returns a `Viewing`: the seconds viewed, and the seconds of each channel and program. |
@@ -137,13 +138,13 @@ With a year of editions, three for each day, reporting takes about a tenth longe
 schedule. Applying a new edition credits again the channel's viewing in its span, and a repeat doesn't.
 
 ## Mending a wrong edition
-Withdraw it, and apply the corrected one under the same number. A higher number of your own could
-clash with the broadcaster's next.
+Pass the corrected edition to `replace_edition`, under the same number. A higher number of your own
+could clash with the broadcaster's next.
 
-Name the edition by its channel, its number and any one second of its span, such as the start of one of
-its stretches. It doesn't matter if a higher edition decides that second. Each second that it decided
-goes to the highest-numbered remaining edition whose span has it, or else to the plain schedule.
-Editions with the same number for other spans stay.
+Every remaining edition that it clashes with is withdrawn, **whole**, even where its span goes beyond
+the corrected one's. There may be none. All other editions stay, and higher ones still decide over it.
+The corrections go from before the whole step to after it. If the edition already remains, nothing
+changes, so it's safe to retry.
 
 ```stet
 import panel/crediter { Edition, Ledger, Program, Sample, Schedule, Slot, Span }
@@ -152,21 +153,35 @@ test "a log that was cut off is replaced by the whole one" {
   hour = Span { start: 0, end: 3600 }
   news = Slot { program: "News", start: 0, end: 600 }
   film = Slot { program: "Film", start: 600, end: 3600 }
+  cut = Edition(Schedule("north", [news]), hour, 2)
+  whole = Edition(Schedule("north", [news, film]), hour, 2)
 
   var ledger = Ledger()
   ledger.record(Sample { home: "ames", at: 600, channel: "north" })
-  ledger.apply_edition(Edition(Schedule("north", [news]), hour, 2))
+  ledger.apply_edition(cut)
 
-  // Each of these two calls returns its own corrections.
-  expect ledger.withdraw_edition("north", 2, hour.start).is_empty()
-  corrections = ledger.apply_edition(Edition(Schedule("north", [news, film]), hour, 2))
+  corrections = ledger.replace_edition(whole)
   expect corrections[0].after.credits.keys()[0].program == Program("Film")
+
+  // Neither a retry nor a host that still has both changes anything.
+  expect ledger.replace_edition(whole).is_empty()
+  expect ledger.apply_editions([cut, whole]).is_empty()
 }
 ```
 
-**A withdrawal is final.** If the same edition comes again, from a source or from you, it's a repeat:
-it changes nothing, and clashes with nothing. So you can go on polling a host that still has it. If you
-withdraw one by mistake, split its span in two, and apply each part with its slots under that number.
+Use `withdraw_edition` for an edition that nothing takes the place of. Name it by its channel, its number
+and a second that you know is in its own span, even one that a higher edition decides. A stretch doesn't
+tell you that, since neighboring editions with the same number share one. Each second that it decided
+goes to the highest-numbered remaining edition whose span has it, or else to the plain schedule.
+
+**Only replacing brings a withdrawn edition back.** If you apply it again, or read it from a source, it's
+a repeat: the call succeeds, and the edition changes nothing and clashes with nothing. So you can go on
+polling a host that still has it. If you withdraw one by mistake, pass it to `replace_edition`.
+
+**A new ledger doesn't know what an earlier one withdrew,** so if a host has both the wrong edition and
+the corrected one, its whole answer is refused as a `Clash`. Before you poll, pass the wrong one to
+`apply_edition`, and then the corrected one to `replace_edition`. Replacing alone isn't enough, since it
+only withdraws editions that the ledger has.
 
 ## What's proved
 **Credits**
@@ -233,7 +248,7 @@ withdraw one by mistake, split its span in two, and apply each part with its slo
 
 The proofs start from the samples, schedules and editions that you pass in, so these are up to you:
 - Check that a download is whole. CSV that was cut right after a line break may read as a shorter
-  schedule. If you make an edition of that, the whole one clashes with it until you withdraw it.
+  schedule. If you make an edition of that, the whole one clashes with it, so use `replace_edition`.
 - If a CSV has several channels' rows, see that its column is named exactly `channel`. One named
   `Channel` is ignored like any other, and then every row goes to the channel that you named.
 - Finish one read of a channel's plain schedule before you start the next, or an older answer may undo

@@ -100,6 +100,16 @@ pub fn Timeline.withdraw(edit self, edition: Edition) {
   hand_back(edit @handovers, position, @editions)
 }
 
+// Withdraws the editions that this one clashes with, and adds it, even if it was withdrawn before.
+pub fn Timeline.replace_clashing(edit self, edition: Edition) {
+  proved require edition.schedule.channel == @plain.channel
+
+  clashing = @editions.filter(other => edition.clashes_with(other))
+  for other in clashing { @withdraw(other) }
+  @withdrawn.retain(other => other != edition)
+  @add(edition)
+}
+
 // Mends the handovers, now that the edition at this position has been taken from among the others.
 fn hand_back(edit handovers: List<Handover>, position: Size, others: [Edition]) {
   claim handovers.size == (old handovers).size

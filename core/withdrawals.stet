@@ -13,7 +13,8 @@ NoSuchEdition is Shown {
 
 // Withdraws the channel's edition with this number whose span has the second `at`, even if a higher
 // one decides that second. Returns a correction for each home and minute whose credits changed, by
-// minute and then by home. The edition stays withdrawn, even if it's applied again.
+// minute and then by home. The edition stays withdrawn even if it's applied again, and only
+// `replace_edition` brings it back.
 pub fn Ledger.withdraw_edition(
   edit self,
   channel: Channel,

@@ -208,22 +208,17 @@ fn withdraw(edit ledger: Ledger, edit model: Model, channel: Channel, number: In
   expect_corrections(ledger.withdraw_edition(channel, number, at), earlier, model)
 }
 
-// The corrected issue ends up in force, and only those that it clashes with go. Half of the time
-// it's done again, as a retry would.
+// The corrected issue ends up in force, and only those that it clashes with go. Then it's done
+// again, as a retry would.
 fn mend(edit ledger: Ledger, edit model: Model, corrected: Issue) {
+  earlier = model.everything()
   model.withdrawn += model.issues.filter(issue => clash(corrected, issue))
   model.withdrawn.retain(issue => issue != corrected)
   model.issues.retain(issue => not clash(corrected, issue))
   model.issues.push_unique(corrected)
 
-  for _ in 0..1 + corrected.end.floor_mod(2) {
-    _ = ledger.withdraw_edition(
-      corrected.channel,
-      corrected.number,
-      Second(corrected.start),
-    ) catch _ {}
-    _ = ledger.apply_edition(corrected.edition()) catch _ {}
-  }
+  expect_corrections(ledger.replace_edition(corrected.edition()), earlier, model)
+  expect ledger.replace_edition(corrected.edition()).is_empty()
 }
 
 fn Model.stretches(self, channel: Channel, start: Int, end: Int) -> List<Stretch> {
