@@ -1,7 +1,7 @@
 // Holds a run's samples and schedules. Credits are worked out from those when they're asked for, so
 // they can't go stale, and don't depend on the order in which things arrived.
 
-part meaning, revisions, reissues, withdrawals, replacements
+part audiences, meaning, revisions, reissues, withdrawals, replacements
 
 import ./edition as editing { Edition, Span, clash, deciding }
 import ./receiver_log { Reading, ReceiverLog, sample_seconds }
@@ -23,8 +23,12 @@ Conflict is Shown {
 }
 
 // A sample that runs into the next minute is in both minutes' logs, so that a minute's credits only
-// depend on its own log.
-pub type Ledger { logs: Map<Minute, Map<Home, ReceiverLog>>, timelines: Map<Channel, Timeline> }
+// depend on its own log. `audiences` is an index of the logs.
+pub type Ledger {
+  logs: Map<Minute, Map<Home, ReceiverLog>>,
+  audiences: Audiences,
+  timelines: Map<Channel, Timeline>,
+}
   claim every channel, timeline in @timelines { timeline.plain.channel == channel }
   claim every _, homes in @logs {
     not homes.is_empty() and every _, log in homes { not log.readings.is_empty() }
@@ -57,7 +61,7 @@ pub fn Ledger.new() -> Ledger {
       and result.withdrawn_from(channel).is_empty()
   }
 
-  Ledger { logs: Map(), timelines: Map() }
+  Ledger { logs: Map(), audiences: Map(), timelines: Map() }
 }
 
 // Adds a sample, and returns the one or two minutes that it falls in, whose credits it may have
@@ -99,24 +103,35 @@ pub fn Ledger.record(edit self, sample: Sample) -> ignorable List<Minute> fails 
   }
 
   minute = Minute.containing(sample.at)
-  if log_of(@logs, sample.home, minute).logged_at(sample.at) is some(already_logged) {
+  if add_to_log(edit @logs, edit @audiences, minute, sample) is some(already_logged) {
     if already_logged != sample.channel { fail Conflict { sample, already_logged } }
     return []
   }
 
-  add_to_log(edit @logs, minute, sample)
   if Int(sample.at) + sample_seconds <= minute.end() { return [minute] }
-  add_to_log(edit @logs, minute + 1, sample)
+  _ = add_to_log(edit @logs, edit @audiences, minute + 1, sample)
   [minute, minute + 1]
 }
 
-fn add_to_log(edit logs: Map<Minute, Map<Home, ReceiverLog>>, minute: Minute, sample: Sample) {
-  proved require every reading in log_of(logs, sample.home, minute).readings {
-    reading.at != sample.at
+// If the log already has a sample at that second, this returns its channel and changes nothing.
+// Checking and adding share one lookup of the log, which pays for keeping the index.
+fn add_to_log(
+  edit logs: Map<Minute, Map<Home, ReceiverLog>>,
+  edit audiences: Audiences,
+  minute: Minute,
+  sample: Sample,
+) -> Channel? {
+  edit homes = logs.get_or_insert(minute, Map())
+  position = homes.position_or_insert(sample.home, ReceiverLog.new())
+  edit log = homes.value_at(position)
+  if log.logged_at(sample.at) is some(already_logged) { return already_logged }
+
+  if not log.has_heard(sample.channel) {
+    audiences.get_or_insert(sample.channel, Map()).get_or_insert(minute, []).push(position)
   }
 
-  edit log = logs.get_or_insert(minute, Map()).get_or_insert(sample.home, ReceiverLog.new())
   log.add(Reading { at: sample.at, channel: sample.channel })
+  none
 }
 
 // Returns one home's credits for one minute, which are empty if it wasn't viewing.

@@ -128,7 +128,7 @@ fn Ledger.spanned_by(self, editions: [Edition]) -> List<(Minute, Home)> {
       }
     }
 
-    spanned += heard_in(minute, @logs[minute], channel)
+    spanned += @heard_in(minute, channel)
   }
 
   // A home may have heard two of the channels in one minute.
@@ -137,12 +137,13 @@ fn Ledger.spanned_by(self, editions: [Edition]) -> List<(Minute, Home)> {
   spanned
 }
 
-// Pairs each edition's channel with the minutes of its span that have any viewing. Many editions
+// Pairs each edition's channel with the minutes of its span in which it was heard. Many editions
 // may share a minute, so a pair is only listed once.
 fn Ledger.channel_minutes_in(self, editions: [Edition]) -> List<(Minute, Channel)> {
   claim every minute: Minute {
     every channel: Channel {
-      result.has((minute, channel)) == (@logs.has(minute) and is_covered(editions, channel, minute))
+      result.has((minute, channel))
+        == (@was_heard(channel, minute) and is_covered(editions, channel, minute))
     }
   }
 
@@ -151,31 +152,34 @@ fn Ledger.channel_minutes_in(self, editions: [Edition]) -> List<(Minute, Channel
     invariant every minute: Minute {
       every channel: Channel {
         pairs.has((minute, channel))
-          == (@logs.has(minute) and is_covered(editions[..at], channel, minute))
+          == (@was_heard(channel, minute) and is_covered(editions[..at], channel, minute))
       }
     }
 
-    pairs.extend(@minutes_in(edition.span).map(minute => (minute, edition.channel())))
+    pairs.extend(
+      @minutes_in(edition.channel(), edition.span).map(minute => (minute, edition.channel()))
+    )
   }
 
   pairs.keys()
 }
 
-// Returns the minutes with any viewing that the span overlaps, in any order.
-fn Ledger.minutes_in(self, span: Span) -> List<Minute> {
+// Returns the minutes that the span overlaps in which the channel was heard, in any order.
+fn Ledger.minutes_in(self, channel: Channel, span: Span) -> List<Minute> {
   require span.start < span.end
   claim every minute: Minute {
-    result.has(minute) == (@logs.has(minute) and is_during(minute, span))
+    result.has(minute) == (@was_heard(channel, minute) and is_during(minute, span))
   }
 
+  heard = audiences_of(@audiences, channel)
   first = Minute.containing(span.start)
   last = Minute.containing(span.end - 1)
 
   // A day's span shouldn't cost a pass over a year's ledger, and a span may be centuries long, so
   // this goes through whichever has fewer minutes.
   length = Int(last) - Int(first) + 1
-  if length > @logs.size {
-    return @logs.keys().filter(minute => first <= minute <= last)
+  if length > heard.size {
+    return heard.keys().filter(minute => first <= minute <= last)
   }
 
   minutes = List.filled_by(length, n => Minute(Int(first) + n))
@@ -183,7 +187,7 @@ fn Ledger.minutes_in(self, span: Span) -> List<Minute> {
     not is_during(minute, span) or minutes[Int(minute) - Int(first)] == minute
   }
 
-  minutes.filter(minute => @logs.has(minute))
+  minutes.filter(minute => heard.has(minute))
 }
 
 fn Ledger.accepted_for(self, channel: Channel) -> [Edition] {

@@ -44,8 +44,9 @@ fn Ledger.touched_by(self, revised: Schedule) -> List<(Minute, Home)> {
   claim result.strictly_sorted((a, b) => a < b)
 
   current = @timelines.get(revised.channel)?.plain else Schedule.empty(revised.channel)
+  heard = audiences_of(@audiences, revised.channel)
   var touched = List<(Minute, Home)>()
-  for minute, homes in @logs {
+  for minute, _ in heard {
     invariant every home: Home {
       every done: Minute {
         touched.has((done, home)) == (not _rest.has(done) and @is_touched(revised, home, done))
@@ -55,29 +56,12 @@ fn Ledger.touched_by(self, revised: Schedule) -> List<(Minute, Home)> {
     invariant touched.all_distinct(pair => pair)
 
     if current.differs_during(revised, minute.start(), minute.end()) {
-      touched += heard_in(minute, homes, revised.channel)
+      touched += @heard_in(minute, revised.channel)
     }
   }
 
   touched.sort()
   touched
-}
-
-fn heard_in(
-  minute: Minute,
-  logs: Map<Home, ReceiverLog>,
-  channel: Channel,
-) -> List<(Minute, Home)> {
-  claim every home: Home {
-    every other: Minute {
-      result.has((other, home))
-        == (other == minute and logs.get(home) is some(log) and log.has_heard(channel))
-    }
-  }
-
-  claim result.all_distinct(pair => pair)
-
-  logs.keys().filter(home => logs[home].has_heard(channel)).map(home => (minute, home))
 }
 
 // Credits these minutes again, and returns those that come out differently.

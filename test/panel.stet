@@ -66,9 +66,7 @@ pub fn Panel.start_over(edit self) {
 }
 
 // This is CPU time, so that the scripts that run side by side count for little.
-pub fn cpu_time() -> Duration {
-  1us * (unix.Process.read_clock(:thread) / 1000)
-}
+pub fn cpu_time() -> Duration { 1us * (unix.Process.read_clock(:thread) / 1000) }
 
 // Takes the step for each day and channel, and returns how long that took.
 pub fn Panel.time(edit self, step: Step) -> Duration {

@@ -1,0 +1,36 @@
+// Finds the homes that heard a channel, without looking at any other channel's viewers.
+
+part of ledger
+
+// For each channel and minute, the homes that heard it, as positions in that minute's Map of logs.
+// No home ever leaves that Map, so its position stays. Copies of the ids would add a third to the
+// time of recording.
+type Audiences = Map<Channel, Map<Minute, List<Size>>>
+
+const never_heard = Map<Minute, List<Size>>()
+
+fn audiences_of(audiences: Audiences, channel: Channel) -> read Map<Minute, List<Size>> {
+  audiences.get(channel) else never_heard
+}
+
+// Returns the homes that heard the channel in this minute, in any order.
+fn Ledger.heard_in(self, minute: Minute, channel: Channel) -> List<(Minute, Home)> {
+  claim every home: Home {
+    every other: Minute {
+      result.has((other, home))
+        == (other == minute and log_of(@logs, home, minute).has_heard(channel))
+    }
+  }
+
+  claim result.all_distinct(pair => pair)
+
+  positions = audiences_of(@audiences, channel).get(minute) else return []
+  homes = @logs.get(minute) else panic("a minute with an audience has logs")
+  positions.map(position => (minute, homes.key_at(position)))
+}
+
+// The claims are written in terms of these definitions.
+
+spec fn Ledger.was_heard(self, channel: Channel, minute: Minute) -> Bool {
+  audiences_of(@audiences, channel).has(minute)
+}
