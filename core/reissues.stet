@@ -63,15 +63,9 @@ pub fn Ledger.apply_editions(edit self, editions: [Edition]) -> ignorable List<C
   )
   spec unrevised = self
   spanned = @spanned_by(fresh)
-  earlier = spanned.map(((minute, home)) => @credits(home, minute))
+  earlier = @snapshots_of(spanned)
   @accept(fresh)
   proof unspanned_minutes_stay(unrevised, self, fresh)
-
-  // Each of those minutes was credited before the editions were accepted.
-  prove every i, before in earlier {
-    spanned[i] == (before.minute, before.home) and unrevised.agrees_with(before)
-  }
-
   @corrections_to(earlier)
 }
 

@@ -11,7 +11,7 @@ pub fn Ledger.replace_edition(edit self, edition: Edition) -> ignorable List<Cor
 
   changed = accepted.filter(other => edition.clashes_with(other)) + [edition]
   spanned = @spanned_by(changed)
-  earlier = spanned.map(((minute, home)) => @credits(home, minute))
+  earlier = @snapshots_of(spanned)
   @timelines.get_or_insert(edition.channel(), Timeline(edition.channel())).replace_clashing(edition)
   @corrections_to(earlier)
 }

@@ -5,6 +5,9 @@ part of ledger
 // One home's minute, before and after a revision changed its credits.
 pub data Correction { before: Viewing, after: Viewing }
 
+// One home's minute, as it was credited before a change, with a copy of its log.
+data Snapshot { viewing: Viewing, log: ReceiverLog }
+
 // Replaces the channel's plain schedule, which counts wherever no edition does. Returns a
 // correction for each home and minute whose credits changed, by minute and then by home.
 pub fn Ledger.apply(edit self, schedule: Schedule) -> ignorable List<Correction> {
@@ -21,15 +24,9 @@ pub fn Ledger.apply(edit self, schedule: Schedule) -> ignorable List<Correction>
 
   spec unrevised = self
   touched = @touched_by(schedule)
-  earlier = touched.map(((minute, home)) => @credits(home, minute))
+  earlier = @snapshots_of(touched)
   @timelines.get_or_insert(schedule.channel, Timeline(schedule.channel)).replace_plain(schedule)
   proof untouched_minutes_stay(unrevised, self, schedule)
-
-  // Each touched minute was credited before the schedule was replaced.
-  prove every i, before in earlier {
-    touched[i] == (before.minute, before.home) and unrevised.agrees_with(before)
-  }
-
   @corrections_to(earlier)
 }
 
@@ -64,31 +61,56 @@ fn Ledger.touched_by(self, revised: Schedule) -> List<(Minute, Home)> {
   touched
 }
 
+// Credits these minutes as they stand. One channel's logs may be scattered among the others', and
+// crediting them where they lie would wait on memory for each in turn, both now and after the
+// change. So they're first copied in one short loop, where those waits overlap.
+fn Ledger.snapshots_of(self, minutes: [(Minute, Home)]) -> List<Snapshot> {
+  claim result.size == minutes.size
+  claim every i, snapshot in result {
+    minutes[i] == (snapshot.viewing.minute, snapshot.viewing.home)
+      and @has_log_of(snapshot)
+      and @agrees_with(snapshot.viewing)
+  }
+
+  logs = minutes.map(((minute, home)) => copy log_of(@logs, home, minute))
+  var snapshots = List<Snapshot>()
+  for at, log in take logs {
+    (minute, home) = minutes[at]
+    snapshots.push(Snapshot { viewing: credit(home, minute, log, @timelines), log })
+  }
+
+  snapshots
+}
+
 // Credits these minutes again, and returns those that come out differently.
-fn Ledger.corrections_to(self, take earlier: List<Viewing>) -> List<Correction> {
-  proved require earlier.strictly_sorted((a, b) => is_listed_before(a, b))
+fn Ledger.corrections_to(self, take earlier: List<Snapshot>) -> List<Correction> {
+  proved require earlier.strictly_sorted((a, b) => is_listed_before(a.viewing, b.viewing))
+  proved require every snapshot in earlier { @has_log_of(snapshot) }
   claim are_by_minute_and_home(result)
   claim every correction in result {
     @is_corrected_by(correction)
-      and any before in old earlier { identical(before, correction.before) }
+      and any snapshot in old earlier { identical(snapshot.viewing, correction.before) }
   }
 
-  claim every before in old earlier {
-    @has_credits_of(before) or has_correction(result, before.home, before.minute)
+  claim every snapshot in old earlier {
+    @has_credits_of(snapshot.viewing)
+      or has_correction(result, snapshot.viewing.home, snapshot.viewing.minute)
   }
 
   var corrections = List<Correction>()
-  for at, before in take earlier {
+  for at, snapshot in take earlier {
     invariant every done in (old earlier)[..at] {
-      @has_credits_of(done) or has_correction(corrections, done.home, done.minute)
+      @has_credits_of(done.viewing)
+        or has_correction(corrections, done.viewing.home, done.viewing.minute)
     }
 
     invariant are_by_minute_and_home(corrections)
     invariant every correction in corrections {
-      every later in (old earlier)[at..] { is_listed_before(correction.before, later) }
+      every later in (old earlier)[at..] { is_listed_before(correction.before, later.viewing) }
     }
 
-    after = @credits(before.home, before.minute)
+    Snapshot { viewing: before, log } = take snapshot
+    after = credit(before.home, before.minute, log, @timelines)
     if after != before { corrections.push(Correction { before, after }) }
   }
 
@@ -134,6 +156,10 @@ pub spec fn are_by_minute_and_home(corrections: [Correction]) -> Bool {
 
 pub spec fn is_listed_before(a: Viewing, b: Viewing) -> Bool {
   (a.minute, a.home) < (b.minute, b.home)
+}
+
+spec fn Ledger.has_log_of(self, snapshot: Snapshot) -> Bool {
+  identical(snapshot.log, log_of(@logs, snapshot.viewing.home, snapshot.viewing.minute))
 }
 
 pub spec fn Ledger.credits_alike(self, other: Ledger, home: Home, minute: Minute) -> Bool {

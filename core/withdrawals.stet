@@ -39,15 +39,9 @@ pub fn Ledger.withdraw_edition(
   spec unrevised = self
   spec withdrawn = edition
   spanned = @spanned_by([edition])
-  earlier = spanned.map(((minute, home)) => @credits(home, minute))
+  earlier = @snapshots_of(spanned)
   @timelines[channel].withdraw(edition)
   proof minutes_outside_stay(unrevised, self, withdrawn)
-
-  // Each of those minutes was credited before the edition was withdrawn.
-  prove every i, before in earlier {
-    spanned[i] == (before.minute, before.home) and unrevised.agrees_with(before)
-  }
-
   @corrections_to(earlier)
 }
 

@@ -12,16 +12,17 @@ pub type Step = plain_schedule | first_edition | replacement | withdrawal | seco
 
 pub type Panel { homes: Size, channels: List<Channel>, pub ledger: Ledger, turn: Int = 0 }
 
-// Home h watches channel h mod the number of channels, from 18:00 to 22:00 each day.
+// Home h watches channel h mod the number of channels, from 18:00 to 22:00 each day. The samples
+// come in order of time, which leaves each channel's logs scattered among the others'.
 pub fn Panel.new(homes: Size, channel_count: Size) -> Panel {
+  ids = List.filled_by(homes, n => Home("home {n}"))
   channels = List.filled_by(channel_count, n => Channel("channel {n}"))
   var ledger = Ledger()
-  for number in 0..homes {
-    home = Home("home {number}")
-    channel = channels[number % channel_count]
-    for day in 0..days {
-      for n in 0..samples_a_day {
-        ledger.record(Sample { home, at: Second(day * 86_400 + 18 * 3600 + n * 10), channel })
+  for day in 0..days {
+    for n in 0..samples_a_day {
+      at = Second(day * 86_400 + 18 * 3600 + n * 10)
+      for number, home in ids {
+        ledger.record(Sample { home, at, channel: channels[number % channel_count] })
       }
     }
   }
