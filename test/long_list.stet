@@ -1,11 +1,9 @@
-// Applies a year of 100 channels' editions in one call, which may take three times as long at most
-// as a call for each channel. There are 109,500 of them, and no samples.
+// Applies long lists of editions in one call, which may take three times as long at most as a call
+// for each channel, whatever the list's order and shape. The longest have 109,500 editions.
 
 import crediter { Channel, Edition, Ledger, Schedule, Second, Slot, Span }
+import random
 import ./panel { cpu_time }
-
-const channels = 100
-const days = 365
 
 fn channel_of(number: Int) -> Channel { Channel("channel {number}") }
 
@@ -22,14 +20,18 @@ fn edition_of(channel: Int, day: Int, number: Int, first: Int, end: Int) -> Edit
   Edition(Schedule(channel_of(channel), slots), hours(day, first, end), number)
 }
 
-fn year_of(channel: Int) -> List<Edition> {
-  List
-    .filled_by(days, day => [
-      edition_of(channel, day, 1, 0, 24),
-      edition_of(channel, day, 2, 0, 24),
-      edition_of(channel, day, 3, 20, 21),
-    ])
-    .flat_map(three => three)
+// Each channel has three editions a day, and they're listed by channel.
+fn archive(channels: Size, days: Size) -> List<Edition> {
+  var all = List<Edition>()
+  for channel in 0..channels {
+    for day in 0..days {
+      all.push(edition_of(channel, day, 1, 0, 24))
+      all.push(edition_of(channel, day, 2, 0, 24))
+      all.push(edition_of(channel, day, 3, 20, 21))
+    }
+  }
+
+  all
 }
 
 // Returns how long the calls took, and the message of a refusal, if there was one.
@@ -43,41 +45,48 @@ fn time_calls(edit ledger: Ledger, calls: [List<Edition>]) -> (Duration, Text) {
   (cpu_time() - start, message)
 }
 
-fn stretch_counts(ledger: Ledger) -> List<Int> {
-  List.filled_by(channels, n => ledger.stretches(channel_of(n), hours(0, 0, days * 24)).size)
-}
-
-// A busy machine can spoil one timing, so the call has three turns to come within the bound.
+// The list is applied to an empty ledger, and then again, as a source that's polled would send it.
+// A busy machine can spoil one timing, so there are three turns to come within the bound.
 fn compare(name: Str, take all: List<Edition>, refusal: Str = "") {
   by_channel = all.group_by(edition => edition.channel()).values()
   one_call: List<List<Edition>> = [all]
   for _ in 0..3 {
-    var apart = Ledger(), together = Ledger()
-    (apart_time, _) = time_calls(edit apart, by_channel)
-    (time, message) = time_calls(edit together, one_call)
-    Console.print("{name}: {time} in one call, and {apart_time} in a call for each channel")
-
-    // A channel with no editions has one stretch.
-    count = if refusal.is_empty() { 2 * days + 1 } else { 1 }
-    if message != refusal or stretch_counts(together) != List.filled(channels, count) {
-      panic("the wrong editions were accepted")
+    var apart = Ledger(), together = Ledger(), is_slow = false
+    for pass in ["new", "again"] {
+      (apart_time, _) = time_calls(edit apart, by_channel)
+      (time, message) = time_calls(edit together, one_call)
+      Console.print("{name}, {pass}: {time} in one call, and {apart_time} in one for each channel")
+      if message != refusal { panic("the wrong list was refused") }
+      if time > apart_time * 3 { is_slow = true }
     }
 
-    if time <= apart_time * 3 { return }
+    expected = if refusal.is_empty() { apart } else { Ledger() }
+    for editions in by_channel {
+      (channel, year) = (editions[0].channel(), hours(0, 0, 365 * 24))
+      if together.stretches(channel, year) != expected.stretches(channel, year) {
+        panic("the wrong editions were accepted")
+      }
+    }
+
+    if not is_slow { return }
   }
 
   panic("one call is slower than a call for each channel")
 }
 
 fn main() {
-  all = List.filled_by(channels, year_of).flat_map(year => year)
-  compare("by channel", all)
-  compare("by day", all.sorted_by(edition => Int(edition.span.start) / 86_400))
+  var rng = random.new(1)
+  for (channels, days) in [(10_000, 1), (500, 30), (100, 365)] {
+    var shuffled = archive(channels, days)
+    rng.shuffle(edit shuffled)
+    compare("{channels} channels, shuffled", shuffled)
+  }
 
-  clashing = Edition(Schedule(channel_of(99), []), hours(days - 1, 20, 21), 3)
-  compare(
-    "refused",
-    all + [clashing],
-    "channel 99 has two different editions numbered 3, and their spans overlap",
-  )
+  year = archive(100, 365)
+  compare("by channel", year)
+  compare("by day", year.sorted_by(edition => Int(edition.span.start) / 86_400))
+
+  clashing = Edition(Schedule(channel_of(99), []), hours(364, 20, 21), 3)
+  refusal = "channel 99 has two different editions numbered 3, and their spans overlap"
+  compare("refused", year + [clashing], refusal)
 }

@@ -103,6 +103,16 @@ test "editions that are applied together are all refused if two of them clash" {
   expect corrected(ledger.apply_editions([plan(), plan()])) == as_planned
 }
 
+test "if several channels' editions clash, the refusal names the first in the list" {
+  south = Edition(Schedule("south", []), the_day(), 7)
+  other_south = Edition(Schedule("south", []), span("20:00:00", "21:00:00"), 7)
+  var ledger = ledger_after([])
+  expect ledger.apply_editions([log(), south, plan(), altered_plan(), other_south]) fails Clash {
+    channel: "south",
+    number: 7,
+  }
+}
+
 test "a change that a higher edition in the same step undoes isn't a correction" {
   var ledger = ledger_after([plan()])
   expect ledger.apply_editions([log(), Edition(plan().schedule, the_day(), 3)]).is_empty()
