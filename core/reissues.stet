@@ -53,14 +53,15 @@ pub fn Ledger.apply_editions(edit self, editions: [Edition]) -> ignorable List<C
     @is_reissue_of(old self, editions) and corrects_exactly(result, old self, self)
   }
 
-  if editions.first_where(edition => @would_clash(edition, editions)) is some(refused) {
-    fail Clash { channel: refused.channel(), number: refused.number }
+  // Each channel is dealt with in turn, whatever the list's order. Its editions are only compared
+  // with each other, and its timeline stays in the cache.
+  groups = positions_by_channel(editions)
+  if @first_clash(editions, groups) is some(at) {
+    fail Clash { channel: editions[at].channel(), number: editions[at].number }
   }
 
   // A source that's polled mostly answers with repeats, whose minutes needn't be credited again.
-  fresh = editions.filter(
-    edition => not @accepted_for(edition.channel()).has(edition) and not @is_withdrawn(edition)
-  )
+  fresh = @without_repeats(editions, groups)
   spec unrevised = self
   spanned = @spanned_by(fresh)
   earlier = @snapshots_of(spanned)
@@ -77,12 +78,33 @@ pub fn Ledger.stretches(self, channel: Channel, span: Span) -> List<Stretch> {
   timeline.stretches(span)
 }
 
-fn Ledger.would_clash(self, edition: Edition, others: [Edition]) -> Bool {
-  claim result == @has_clash(edition, others)
+// Returns a list for each channel, with the positions of its editions, in order.
+fn positions_by_channel(editions: [Edition]) -> List<List<Size>> {
+  List.filled_by(editions.size, at => Size(at)).group_by(at => editions[at].channel()).values()
+}
+
+// Returns the position of the first edition that clashes.
+fn Ledger.first_clash(self, editions: [Edition], groups: [List<Size>]) -> Size? {
+  groups
+    .filter_map(group => group.first_where(at => @would_clash(editions[at], editions, group)))
+    .min()
+}
+
+// `group` has the positions of all the editions of this one's channel.
+fn Ledger.would_clash(self, edition: Edition, editions: [Edition], group: [Size]) -> Bool {
+  claim result == @has_clash(edition, editions)
 
   if @is_withdrawn(edition) { return false }
-  others.any(other => edition.clashes_with(other) and not @is_withdrawn(other))
+  group.any(at => edition.clashes_with(editions[at]) and not @is_withdrawn(editions[at]))
     or @accepted_for(edition.channel()).any(other => edition.clashes_with(other))
+}
+
+fn Ledger.without_repeats(self, editions: [Edition], groups: [List<Size>]) -> List<Edition> {
+  groups.flatten().filter(at => @is_new(editions[at])).map(at => editions[at])
+}
+
+fn Ledger.is_new(self, edition: Edition) -> Bool {
+  not @accepted_for(edition.channel()).has(edition) and not @is_withdrawn(edition)
 }
 
 fn Ledger.accept(edit self, editions: [Edition]) {

@@ -76,7 +76,7 @@ fn compare(name: Str, take all: List<Edition>, refusal: Str = "") {
 
 fn main() {
   var rng = random.new(1)
-  for (channels, days) in [(10_000, 1), (500, 30), (100, 365)] {
+  for (channels, days) in [(2000, 10), (500, 30), (100, 365)] {
     var shuffled = archive(channels, days)
     rng.shuffle(edit shuffled)
     compare("{channels} channels, shuffled", shuffled)
