@@ -115,6 +115,14 @@ test "only a column named exactly channel picks the rows" {
     == "none of the rows is for the channel \"north\""
 }
 
+test "byte order marks before the header are no part of its first name" {
+  lead = each("\u{feff}\u{feff}", "\n\u{feff}", "\u{feff}\r\n\u{feff}\u{feff}")
+  own = "News,2027-01-07T20:00:00Z,2027-01-07T20:00:30Z\n"
+  other = "Film,2027-01-07T20:00:30Z,2027-01-07T21:00:00Z\n"
+  text = each("channel,program,start,end\nnorth,{own}south,{other}", "program,start,end\n{own}")
+  expect parse_schedule("north", lead + text).slots == [slot("News", "20:00:00", "20:00:30")]
+}
+
 const cut_off = "the text doesn't end in a line break, so it may have been cut off"
 
 test "a time that lost the end of its offset is refused" {
