@@ -111,3 +111,33 @@ test "a cut schedule with no channel column never gives part of a row" (listing:
   entries = listing.entries.map(entry => Entry { ..entry, station: :north })
   expect_only_whole_rows(Listing { ..listing, entries }, [:program, :start, :end, :synopsis])
 }
+
+table Lead | text: Str {
+  mark     | "\u{feff}"
+  lf       | "\n"
+  crlf     | "\r\n"
+}
+
+// The slots, or the refusal with its line number.
+fn outcome(text: Str, station: Station) -> (List<Slot>, Text) {
+  schedule = parse_schedule(Channel(station.id), text) catch e { return ([], "{e}") }
+  (schedule.slots, "")
+}
+
+test "marks before the header change nothing, whichever name is first" (
+  listing: Listing,
+  leads: List<Lead>,
+) {
+  marked = leads.map(lead => lead.text).join("")
+  unmarked = leads.filter(lead => lead != :mark).map(lead => lead.text).join("")
+  text = listing.lines(Column.all).join("")
+  for station in Station.all {
+    expect read_slots(marked + text, station) == expected_slots(listing.rows(), station)
+  }
+
+  // The first name may be in quotes, and a refusal still names the same line.
+  (first, rest) = text.cut(',')
+  for other in ["\"{first}\",{rest else ""}", "{text}a row that's too short\n", "\n"] {
+    expect outcome(marked + other, :north) == outcome(unmarked + other, :north)
+  }
+}

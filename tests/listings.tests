@@ -123,6 +123,23 @@ test "byte order marks before the header are no part of its first name" {
   expect parse_schedule("north", lead + text).slots == [slot("News", "20:00:00", "20:00:30")]
 }
 
+test "a byte order mark anywhere else is part of its name or its cell" {
+  times = "2027-01-07T20:00:00Z,2027-01-07T20:30:00Z"
+  header = each(
+    "Channel,program",
+    "channel\u{feff},program",
+    " \u{feff}channel,program",
+    "\"\u{feff}channel\",program",
+  )
+
+  expect parse_schedule("north", "\u{feff}{header},start,end\nsouth,News,{times}\n").slots
+    == [news()]
+  expect refusal("north", "program,\u{feff}start,end\n")
+    == "start: there's no column with this name (no field matches '\u{feff}start'), on line 1"
+  expect parse_schedule("north", "program,start,end\n\u{feff}News,{times}\n").slots
+    == [slot("\u{feff}News", "20:00:00", "20:30:00")]
+}
+
 const cut_off = "the text doesn't end in a line break, so it may have been cut off"
 
 test "a time that lost the end of its offset is refused" {
