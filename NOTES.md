@@ -1,7 +1,9 @@
 # Notes
 
 ## Open questions
-None.
+- **Should a byte order mark inside the first name's quotes be dropped too?** The ticket drops marks that
+  come before the first name, and has names compared exactly otherwise. One after the opening quote is
+  taken to be in the name, as it always was. So it still hides a `channel` column, as `Channel` does.
 
 ## Rules that must always hold
 1. For every home and minute, the credits add up to exactly the seconds viewed, in whole seconds.

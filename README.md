@@ -60,6 +60,9 @@ rows of the channel that you name. Overlaps, and slots with no length, only coun
 are rows but none for that channel, it fails with `BadListing.channel_not_listed`, so that a misspelled
 name can't withdraw every slot. Without that column, every row is the named channel's.
 
+Byte order marks and empty lines before the header are skipped, however many there are and in any order.
+A mark anywhere else is part of its name or its cell.
+
 Text that doesn't end in a line break, LF or CRLF, may have been cut off, so it fails with
 `BadListing.no_last_line_break`, even if it's only a header. If you know that the text is whole, add
 the line break yourself. That rule can't catch every cut: **one right after a row's line break still

@@ -36,8 +36,10 @@ pub fn parse_slots(channel: Channel, text: Str) -> List<Slot>
   claim (fails BadListing.no_last_line_break) == not has_last_line_break
 
   // A channel gets every row that's listed for it, and none that's only listed for another.
-  claim if has_last_line_break and has_channel_column(text) returns true {
-    if csv.decode<ListedRow>(text, ',') returns all {
+  claim if has_last_line_break
+      and without_leading_marks(text) returns unmarked
+      and has_channel_column(unmarked) returns true {
+    if csv.decode<ListedRow>(unmarked, ',') returns all {
       succeeds == (all.is_empty() or any listed in all { Channel(listed.channel) == channel })
         and if succeeds {
           every slot: Slot {
@@ -54,15 +56,35 @@ pub fn parse_slots(channel: Channel, text: Str) -> List<Slot>
   // A last cell that was cut off may still be readable, as +05 is. The reader itself refuses a cut
   // after a line break that's inside quotes.
   if not text.ends_with("\n") { fail BadListing.no_last_line_break }
-  if not has_channel_column(text) { return csv.decode<Row>(text, ',').map(row => row.slot()) }
+
+  listing = without_leading_marks(text)
+  if not has_channel_column(listing) { return csv.decode<Row>(listing, ',').map(row => row.slot()) }
 
   // Other channels' rows are read too, since damage to one of them casts doubt on the whole text.
-  rows = csv.decode<ListedRow>(text, ',')
+  rows = csv.decode<ListedRow>(listing, ',')
   own = rows.filter(listed => Channel(listed.channel) == channel)
 
   // Otherwise a misspelled name would withdraw every slot.
   if own.is_empty() and not rows.is_empty() { fail BadListing.channel_not_listed(channel) }
   own.map(listed => listed.row.value.slot())
+}
+
+// Drops the byte order marks before the header, since the reader only skips one at the very start.
+// Empty lines among them stay, so that a refusal names the right line.
+fn without_leading_marks(text: Str) -> Text {
+  var empty_lines = "", rest = text
+  loop {
+    decreases rest.size
+
+    if rest.strip_prefix("\u{feff}") is some(after) {
+      rest = after
+    } else if (rest.strip_prefix("\n") else rest.strip_prefix("\r\n")) is some(after) {
+      empty_lines.push('\n')
+      rest = after
+    } else {
+      return empty_lines + rest
+    }
+  }
 }
 
 fn has_channel_column(text: Str) -> Bool { csv.named_reader(text, ',').names.has("channel") }
