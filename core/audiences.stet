@@ -34,3 +34,24 @@ fn Ledger.heard_in(self, minute: Minute, channel: Channel) -> List<(Minute, Home
 spec fn Ledger.was_heard(self, channel: Channel, minute: Minute) -> Bool {
   audiences_of(@audiences, channel).has(minute)
 }
+
+// Each home that heard a channel in a minute is listed for them once, and no other is.
+spec fn is_index_of(audiences: Audiences, logs: Map<Minute, Map<Home, ReceiverLog>>) -> Bool {
+  opaque
+
+  every channel: Channel {
+    every minute: Minute {
+      audience(audiences, channel, minute).all_distinct(position => position)
+        and every position: Size {
+          audience(audiences, channel, minute).has(position)
+            == (logs.get(minute) is some(homes)
+              and position < homes.size
+              and homes.value_at(position).has_heard(channel))
+        }
+    }
+  }
+}
+
+spec fn audience(audiences: Audiences, channel: Channel, minute: Minute) -> [Size] {
+  if audiences_of(audiences, channel).get(minute) is some(positions) { positions } else { [] }
+}

@@ -29,10 +29,9 @@ pub type Ledger {
   audiences: Audiences,
   timelines: Map<Channel, Timeline>,
 }
+  claim is_index_of(@audiences, @logs)
   claim every channel, timeline in @timelines { timeline.plain.channel == channel }
-  claim every _, homes in @logs {
-    not homes.is_empty() and every _, log in homes { not log.readings.is_empty() }
-  }
+  claim has_no_empty_logs(@logs)
   claim every home: Home {
     every minute: Minute {
       every reading: Reading {
@@ -121,6 +120,26 @@ fn add_to_log(
   minute: Minute,
   sample: Sample,
 ) -> Channel? {
+  proved require is_index_of(audiences, logs)
+  proved require has_no_empty_logs(logs)
+  claim is_index_of(audiences, logs) and has_no_empty_logs(logs)
+  claim result == log_of(old logs, sample.home, minute).logged_at(sample.at)
+  claim result is none or identical(logs, old logs) and identical(audiences, old audiences)
+  claim every home: Home {
+    every other: Minute {
+      (home == sample.home and other == minute)
+        or identical(log_of(logs, home, other), log_of(old logs, home, other))
+    }
+  }
+
+  claim if result is none {
+    every reading: Reading {
+      is_logged(logs, sample.home, minute, reading)
+        == (reading == Reading { at: sample.at, channel: sample.channel }
+          or is_logged(old logs, sample.home, minute, reading))
+    }
+  }
+
   edit homes = logs.get_or_insert(minute, Map())
   position = homes.position_or_insert(sample.home, ReceiverLog.new())
   edit log = homes.value_at(position)
@@ -157,6 +176,10 @@ pub fn Ledger.minutes(self) -> List<Minute> {
 
   claim every minute in result {
     any home: Home { not log_of(@logs, home, minute).readings.is_empty() }
+  } by {
+    // Without a home to try, the search for one is long.
+    prove @logs.has(minute) and not @logs[minute].is_empty()
+    prove not log_of(@logs, @logs[minute].key_at(0), minute).readings.is_empty()
   }
 
   claim result.strictly_sorted((a, b) => a < b)
@@ -226,6 +249,12 @@ pub spec fn Ledger.has_sample(self, sample: Sample) -> Bool {
     at: sample.at,
     channel: sample.channel,
   })
+}
+
+spec fn has_no_empty_logs(logs: Map<Minute, Map<Home, ReceiverLog>>) -> Bool {
+  every _, homes in logs {
+    not homes.is_empty() and every _, log in homes { not log.readings.is_empty() }
+  }
 }
 
 spec fn is_logged(

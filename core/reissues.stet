@@ -80,18 +80,38 @@ pub fn Ledger.stretches(self, channel: Channel, span: Span) -> List<Stretch> {
 
 // Returns a list for each channel, with the positions of its editions, in order.
 fn positions_by_channel(editions: [Edition]) -> List<List<Size>> {
+  claim are_groups_of(result, editions)
+
   List.filled_by(editions.size, at => Size(at)).group_by(at => editions[at].channel()).values()
 }
 
 // Returns the position of the first edition that clashes.
 fn Ledger.first_clash(self, editions: [Edition], groups: [List<Size>]) -> Size? {
-  groups
-    .filter_map(group => group.first_where(at => @would_clash(editions[at], editions, group)))
-    .min()
+  proved require are_groups_of(groups, editions)
+  claim match result {
+    some(at) => at < editions.size and @has_clash(editions[at], editions)
+    none => every edition in editions { not @has_clash(edition, editions) }
+  }
+
+  var first: Size? = none
+  for n, group in groups {
+    invariant match first {
+      some(at) => at < editions.size and @has_clash(editions[at], editions)
+      none => every done in groups[..n] {
+        every at in done { not @has_clash(editions[at], editions) }
+      }
+    }
+
+    at = group.first_where(at => @would_clash(editions[at], editions, group)) else continue
+    first = min(at, first else at)
+  }
+
+  first
 }
 
 // `group` has the positions of all the editions of this one's channel.
 fn Ledger.would_clash(self, edition: Edition, editions: [Edition], group: [Size]) -> Bool {
+  proved require is_group_of(group, editions, edition.schedule.channel)
   claim result == @has_clash(edition, editions)
 
   if @is_withdrawn(edition) { return false }
@@ -100,6 +120,11 @@ fn Ledger.would_clash(self, edition: Edition, editions: [Edition], group: [Size]
 }
 
 fn Ledger.without_repeats(self, editions: [Edition], groups: [List<Size>]) -> List<Edition> {
+  proved require are_groups_of(groups, editions)
+  claim every edition: Edition {
+    result.has(edition) == (editions.has(edition) and not @is_repeat(edition))
+  }
+
   groups.flatten().filter(at => @is_new(editions[at])).map(at => editions[at])
 }
 
@@ -256,6 +281,23 @@ pub spec fn corrects_exactly(
         revised.credits_alike(unrevised, home, minute) or has_correction(corrections, home, minute)
       }
     }
+}
+
+// Each edition's position is in a group, along with all the others of its channel.
+spec fn are_groups_of(groups: [List<Size>], editions: [Edition]) -> Bool {
+  (every at, _ in editions {
+    any group in groups { group.has(at) }
+  })
+    and every group in groups {
+      every at in group {
+        at < editions.size and is_group_of(group, editions, editions[at].schedule.channel)
+      }
+    }
+}
+
+spec fn is_group_of(group: [Size], editions: [Edition], channel: Channel) -> Bool {
+  (every at in group { at < editions.size })
+    and every at, edition in editions { edition.schedule.channel != channel or group.has(at) }
 }
 
 spec fn Ledger.is_spanned(self, editions: [Edition], home: Home, minute: Minute) -> Bool {

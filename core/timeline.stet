@@ -103,9 +103,26 @@ pub fn Timeline.withdraw(edit self, edition: Edition) {
 // Withdraws the editions that this one clashes with, and adds it, even if it was withdrawn before.
 pub fn Timeline.replace_clashing(edit self, edition: Edition) {
   proved require edition.schedule.channel == @plain.channel
+  claim @plain == old @plain
+  claim every other: Edition {
+    remained = (old @editions).has(other)
+    @editions.has(other) == (other == edition or remained and not clash(edition, other))
+      and @withdrawn.has(other)
+        == (other != edition
+          and ((old @withdrawn).has(other) or remained and clash(edition, other)))
+  }
 
   clashing = @editions.filter(other => edition.clashes_with(other))
-  for other in clashing { @withdraw(other) }
+  for at, wrong in clashing {
+    invariant @plain == old @plain
+    invariant every other: Edition {
+      @editions.has(other) == ((old @editions).has(other) and not clashing[..at].has(other))
+        and @withdrawn.has(other) == ((old @withdrawn).has(other) or clashing[..at].has(other))
+    }
+
+    @withdraw(wrong)
+  }
+
   @withdrawn.retain(other => other != edition)
   @add(edition)
 }
