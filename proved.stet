@@ -102,7 +102,7 @@ pub fn issue(edit ledger: Ledger, edition: Edition, airing: Airing, second: Int)
       or not edition.spans(second)
       or editing.deciding(unrevised.editions_of(airing.channel), second) is some(decider)
         and edition.number <= decider.number {
-    ledgers.decider_stays(unrevised, ledger, [edition], airing.channel, second)
+    ledgers.decider_stays(unrevised, ledger, airing.channel, second)
   }
 }
 
@@ -118,11 +118,13 @@ pub proof fn highest_edition_counts(ledger: Ledger, edition: Edition, second: In
   claim ledger.slots_at(channel, second) == edition.schedule.slots
 }
 
-// An accepted edition is a repeat from then on, whatever has come or been withdrawn in between.
+// An accepted edition is a repeat from then on, whatever has come, been withdrawn or been replaced
+// in between.
 pub fn issue_twice(
   edit ledger: Ledger,
   edition: Edition,
   others: [Edition],
+  corrected: Edition,
   schedule: Schedule,
   channel: Channel,
   number: Int,
@@ -133,6 +135,7 @@ pub fn issue_twice(
   _ = ledger.apply_edition(edition) catch _ { return proof_only(true) }
   _ = ledger.withdraw_edition(channel, number, at) catch _ {}
   _ = ledger.apply_editions(others) catch _ {}
+  ledger.replace_edition(corrected)
   ledger.apply(schedule)
   spec before = ledger
   corrections = ledger.apply_edition(edition) catch _ { return proof_only(false) }
@@ -170,7 +173,7 @@ pub fn withdraw(
           .first_where(edition => edition.number == number and edition.spans(Int(at)))
         is some(named)
       and decider != named {
-    ledgers.other_deciders_stay(unrevised, ledger, named, airing.channel, second)
+    ledgers.decider_stays(unrevised, ledger, airing.channel, second)
   }
 }
 
@@ -186,6 +189,58 @@ pub fn mend(edit ledger: Ledger, wrong: Edition, corrected: Edition) {
 
   ledger.withdraw_edition(wrong.schedule.channel, wrong.number, wrong.span.start)
   ledger.apply_editions([wrong, corrected])
+}
+
+// Replacing never costs a good edition: one for another channel, number or time stays, and the
+// corrected one is in force. It never changes how long a home viewed, or which channel it was on.
+pub fn replace_wrong(
+  edit ledger: Ledger,
+  corrected: Edition,
+  good: Edition,
+  home: Home,
+  channel: Channel,
+  minute: Minute,
+  second: Int,
+) {
+  spec is_unrelated = good.schedule.channel != corrected.schedule.channel
+    or good.number != corrected.number
+    or good.span.end <= corrected.span.start
+    or corrected.span.end <= good.span.start
+  claim ledger.has_edition(corrected)
+  claim if is_unrelated { ledger.has_edition(good) == (old ledger).has_edition(good) }
+  claim ledger.credits(home, minute).seconds_viewed
+    == (old ledger).credits(home, minute).seconds_viewed
+  claim ledger.was_tuned_to(home, channel, second)
+    == (old ledger).was_tuned_to(home, channel, second)
+
+  ledger.replace_edition(corrected)
+}
+
+// A retry changes nothing, even if a source's answer has come in between.
+pub fn replace_twice(
+  edit ledger: Ledger,
+  corrected: Edition,
+  answer: [Edition],
+) -> ProofOnly<Bool> {
+  claim result
+
+  ledger.replace_edition(corrected)
+  _ = ledger.apply_editions(answer) catch _ {}
+  spec before = ledger
+  corrections = ledger.replace_edition(corrected)
+  proof_only(corrections.is_empty() and identical(ledger, before))
+}
+
+// This is README.md's way for a new ledger to poll a host that has both editions.
+pub fn poll_both(wrong: Edition, corrected: Edition) -> Ledger {
+  proved require editing.clash(wrong, corrected)
+  claim succeeds and result.has_edition(corrected) and not result.has_edition(wrong)
+
+  var ledger = Ledger()
+  ledger.apply_edition(wrong)
+  ledger.replace_edition(corrected)
+  ledger.apply_editions([wrong, corrected])
+  ledger
 }
 
 // Whatever a source answers, reading one channel's editions changes no other channel's credits. No

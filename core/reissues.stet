@@ -266,6 +266,15 @@ pub spec fn Ledger.is_reissue_of(self, other: Ledger, editions: [Edition]) -> Bo
     }
 }
 
+// Whether the two ledgers credit from the same things, except perhaps for these editions.
+pub spec fn Ledger.differs_only_in(self, other: Ledger, changed: [Edition]) -> Bool {
+  identical(@logs, other.logs)
+    and (every channel: Channel { @plain_slots_of(channel) == other.plain_slots_of(channel) })
+    and every edition: Edition {
+      changed.has(edition) or @has_edition(edition) == other.has_edition(edition)
+    }
+}
+
 // Each home and minute whose credits changed has one true correction, in order, and no other does.
 pub spec fn corrects_exactly(
   corrections: [Correction],
@@ -317,35 +326,24 @@ spec fn is_during(minute: Minute, span: Span) -> Bool {
   Int(span.start) < minute.end() and minute.start() < Int(span.end)
 }
 
-// A second keeps its deciding edition unless a new one has it, with a higher number.
-pub proof fn decider_stays(
-  unrevised: Ledger,
-  revised: Ledger,
-  editions: [Edition],
-  channel: Channel,
-  second: Int,
-) {
-  require revised.is_reissue_of(unrevised, editions)
-
+// A second keeps its deciding edition unless that one goes, or a new one has it, with a higher
+// number.
+pub proof fn decider_stays(unrevised: Ledger, revised: Ledger, channel: Channel, second: Int) {
   spec before = deciding(unrevised.editions_of(channel), second)
 
-  require every edition in editions {
-    edition.schedule.channel != channel
+  require before is not some(decider) or revised.has_edition(decider)
+  require every edition in revised.editions_of(channel) {
+    unrevised.has_edition(edition)
       or not edition.spans(second)
       or before is some(decider) and edition.number <= decider.number
   }
 
   claim deciding(revised.editions_of(channel), second) == before
 
-  prove every edition in unrevised.editions_of(channel) {
-    unrevised.has_edition(edition) and revised.editions_of(channel).has(edition)
-  }
-
-  prove every edition in revised.editions_of(channel) {
-    revised.has_edition(edition) and edition.schedule.channel == channel
-  }
+  prove every edition in revised.editions_of(channel) { edition.schedule.channel == channel }
 
   if deciding(revised.editions_of(channel), second) is some(after) and before is some(decider) {
+    prove revised.editions_of(channel).has(decider)
     prove after.number == decider.number
 
     // Two editions that share a number and a second, and don't clash, are the same one.
@@ -354,7 +352,7 @@ pub proof fn decider_stays(
 }
 
 proof fn unspanned_minutes_stay(unrevised: Ledger, revised: Ledger, editions: [Edition]) {
-  require revised.is_reissue_of(unrevised, editions)
+  require revised.differs_only_in(unrevised, editions)
   claim every home: Home {
     every minute: Minute {
       unrevised.is_spanned(editions, home, minute) or revised.credits_alike(unrevised, home, minute)
@@ -371,7 +369,7 @@ proof fn unspanned_minute_stays(
   home: Home,
   minute: Minute,
 ) {
-  require revised.is_reissue_of(unrevised, editions)
+  require revised.differs_only_in(unrevised, editions)
   claim unrevised.is_spanned(editions, home, minute)
     or revised.credits_alike(unrevised, home, minute)
 
@@ -383,7 +381,7 @@ proof fn unspanned_minute_stays(
         == crediting.watched_at(log, unrevised.timelines, second)
     } by {
       if log.channel_at(second) is some(channel) {
-        decider_stays(unrevised, revised, editions, channel, second)
+        decider_stays(unrevised, revised, channel, second)
       }
     }
   }

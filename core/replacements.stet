@@ -6,12 +6,37 @@ part of ledger
 // it was withdrawn before. If it already remains, nothing changes. Returns a correction for each
 // home and minute that's different after the whole step, by minute and then by home.
 pub fn Ledger.replace_edition(edit self, edition: Edition) -> ignorable List<Correction> {
+  claim @is_replacement_in(old self, edition) and corrects_exactly(result, old self, self)
+  claim if (old self).has_edition(edition) { result.is_empty() and identical(self, old self) }
+
   accepted = @accepted_for(edition.channel())
   if accepted.has(edition) { return [] }
 
+  spec unrevised = self
   changed = accepted.filter(other => edition.clashes_with(other)) + [edition]
   spanned = @spanned_by(changed)
   earlier = @snapshots_of(spanned)
   @timelines.get_or_insert(edition.channel(), Timeline(edition.channel())).replace_clashing(edition)
+  prove @is_replacement_in(unrevised, edition)
+  proof unspanned_minutes_stay(unrevised, self, changed)
   @corrections_to(earlier)
+}
+
+// The claims are written in terms of these definitions.
+
+// Whether this is the other ledger, with the corrected edition in force, and just those that it
+// clashes with withdrawn.
+pub spec fn Ledger.is_replacement_in(self, other: Ledger, corrected: Edition) -> Bool {
+  identical(@logs, other.logs)
+    and (every channel: Channel { @plain_slots_of(channel) == other.plain_slots_of(channel) })
+    and every edition: Edition {
+      if edition == corrected {
+        @has_edition(edition) and not @has_withdrawn(edition)
+      } else if other.has_edition(edition) and clash(corrected, edition) {
+        @has_withdrawn(edition) and not @has_edition(edition)
+      } else {
+        @has_edition(edition) == other.has_edition(edition)
+          and @has_withdrawn(edition) == other.has_withdrawn(edition)
+      }
+    }
 }

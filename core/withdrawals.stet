@@ -41,7 +41,7 @@ pub fn Ledger.withdraw_edition(
   spanned = @spanned_by([edition])
   earlier = @snapshots_of(spanned)
   @timelines[channel].withdraw(edition)
-  proof minutes_outside_stay(unrevised, self, withdrawn)
+  proof unspanned_minutes_stay(unrevised, self, [withdrawn])
   @corrections_to(earlier)
 }
 
@@ -69,70 +69,4 @@ pub spec fn Ledger.is_withdrawal_from(self, other: Ledger, withdrawn: Edition) -
       @has_edition(edition) == (other.has_edition(edition) and edition != withdrawn)
         and @has_withdrawn(edition) == (other.has_withdrawn(edition) or edition == withdrawn)
     }
-}
-
-// A second keeps its deciding edition unless that's the one that was withdrawn.
-pub proof fn other_deciders_stay(
-  unrevised: Ledger,
-  revised: Ledger,
-  withdrawn: Edition,
-  channel: Channel,
-  second: Int,
-) {
-  require revised.is_withdrawal_from(unrevised, withdrawn)
-
-  spec before = deciding(unrevised.editions_of(channel), second)
-
-  require before != withdrawn
-
-  claim deciding(revised.editions_of(channel), second) == before
-
-  prove every edition in revised.editions_of(channel) {
-    revised.has_edition(edition) and unrevised.editions_of(channel).has(edition)
-  }
-
-  if before is some(decider) {
-    prove unrevised.has_edition(decider) and revised.editions_of(channel).has(decider)
-    if deciding(revised.editions_of(channel), second) is some(after) {
-      prove after.number == decider.number
-      prove not clash(after, decider)
-    }
-  }
-}
-
-proof fn minutes_outside_stay(unrevised: Ledger, revised: Ledger, withdrawn: Edition) {
-  require revised.is_withdrawal_from(unrevised, withdrawn)
-  claim every home: Home {
-    every minute: Minute {
-      unrevised.is_spanned([withdrawn], home, minute)
-        or revised.credits_alike(unrevised, home, minute)
-    }
-  } by {
-    minute_outside_stays(unrevised, revised, withdrawn, home, minute)
-  }
-}
-
-proof fn minute_outside_stays(
-  unrevised: Ledger,
-  revised: Ledger,
-  withdrawn: Edition,
-  home: Home,
-  minute: Minute,
-) {
-  require revised.is_withdrawal_from(unrevised, withdrawn)
-  claim unrevised.is_spanned([withdrawn], home, minute)
-    or revised.credits_alike(unrevised, home, minute)
-
-  if not unrevised.is_spanned([withdrawn], home, minute) {
-    log = log_of(revised.logs, home, minute)
-
-    prove every second in minute.start()..minute.end() {
-      crediting.watched_at(log, revised.timelines, second)
-        == crediting.watched_at(log, unrevised.timelines, second)
-    } by {
-      if log.channel_at(second) is some(channel) {
-        other_deciders_stay(unrevised, revised, withdrawn, channel, second)
-      }
-    }
-  }
 }
