@@ -46,7 +46,7 @@ pub fn Ledger.apply_editions(edit self, editions: [Edition]) -> ignorable List<C
   }
 
   claim if fails or every edition in editions { (old self).is_repeat(edition) } {
-    identical(self, old self)
+    identical(self, old self) and if succeeds { result.is_empty() }
   }
 
   claim if succeeds {
@@ -65,6 +65,11 @@ pub fn Ledger.apply_editions(edit self, editions: [Edition]) -> ignorable List<C
   spec unrevised = self
   spanned = @spanned_by(fresh)
   earlier = @snapshots_of(spanned)
+  prove if fresh.is_empty() { spanned.is_empty() } by {
+    // With nothing new there's nothing to correct, and the prover needs a first item to see that.
+    if spanned.first() is some((minute, home)) { prove @is_spanned(fresh, home, minute) }
+  }
+
   @accept(fresh)
   proof unspanned_minutes_stay(unrevised, self, fresh)
   @corrections_to(earlier)
@@ -343,9 +348,6 @@ pub proof fn decider_stays(unrevised: Ledger, revised: Ledger, channel: Channel,
   prove every edition in revised.editions_of(channel) { edition.schedule.channel == channel }
 
   if deciding(revised.editions_of(channel), second) is some(after) and before is some(decider) {
-    prove revised.editions_of(channel).has(decider)
-    prove after.number == decider.number
-
     // Two editions that share a number and a second, and don't clash, are the same one.
     prove not clash(after, decider)
   }

@@ -86,7 +86,7 @@ fn Ledger.snapshots_of(self, minutes: [(Minute, Home)]) -> List<Snapshot> {
 fn Ledger.corrections_to(self, take earlier: List<Snapshot>) -> List<Correction> {
   proved require earlier.strictly_sorted((a, b) => is_listed_before(a.viewing, b.viewing))
   proved require every snapshot in earlier { @has_log_of(snapshot) }
-  claim are_by_minute_and_home(result)
+  claim are_by_minute_and_home(result) and result.size <= (old earlier).size
   claim every correction in result {
     @is_corrected_by(correction)
       and any snapshot in old earlier { identical(snapshot.viewing, correction.before) }

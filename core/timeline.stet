@@ -114,7 +114,6 @@ pub fn Timeline.replace_clashing(edit self, edition: Edition) {
 
   clashing = @editions.filter(other => edition.clashes_with(other))
   for at, wrong in clashing {
-    invariant @plain == old @plain
     invariant every other: Edition {
       @editions.has(other) == ((old @editions).has(other) and not clashing[..at].has(other))
         and @withdrawn.has(other) == ((old @withdrawn).has(other) or clashing[..at].has(other))
