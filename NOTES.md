@@ -12,7 +12,7 @@
    never changes another channel's credits.
 4. A revision changes only the minutes that overlap the slots it changed, and reports each one that it
    changes. It never changes the seconds viewed, or another channel's credits. For an edition, the
-   changed slots are its own and those that it hides.
+   changed slots are its own and those that it hides or replaces.
 5. Applying the same schedule or edition twice changes nothing, even if the edition was withdrawn in
    between. A withdrawn edition that's applied, or read from a source, stays withdrawn.
 6. No second is counted twice, and a late sample changes only its own home's minutes that it falls in.
@@ -32,6 +32,8 @@
 16. Replacing is never refused, and leaves the edition given in force, even if it was withdrawn. It
     withdraws every edition that clashes with that one, whole, and no other. It never changes the seconds
     viewed, and corrects from before the whole step to after it. Doing it twice is the same as once.
+17. Re-crediting takes about as long on many channels as on one, and a list of editions about as long in
+    one call as in a call for each channel.
 
 ## Other rules
 - A sample stands for the ten seconds from its time, or until the home's next sample if that's sooner.

@@ -51,8 +51,9 @@ A `Second` and a `Minute` count from 1970, in UTC. Make them with `Second.of(mom
 home's next sample if that's sooner. Seconds that no slot covers go to the channel, with no program.
 
 The ledger is in memory. A week of 1,000 homes that watch four hours a day, or ten million samples,
-takes about 800 MB, a second to record and another to report. Apply schedules before samples if you
-can, since a first schedule that comes later returns a correction for every minute watched.
+takes about 800 MB, and a second or two each to record and to report. Re-crediting all of it takes about
+three seconds on one channel, and up to about half as long again on 100. Apply schedules before samples
+if you can, since a first schedule that comes later returns a correction for every minute watched.
 
 ## Reading CSV
 If the header has a column named exactly `channel`, in any position, `parse_schedule` uses just the
@@ -139,6 +140,8 @@ test "a plan that comes late doesn't undo the patch" with crediter {
 
 With a year of editions, three for each day, reporting takes about a tenth longer than with a plain
 schedule. Applying a new edition credits again the channel's viewing in its span, and a repeat doesn't.
+A list of many channels' editions takes about as long in one call as in a call for each channel, in any
+order: under a second for a year of 100 channels.
 
 ## Mending a wrong edition
 Pass the corrected edition to `replace_edition`, under the same number. A higher number of your own
@@ -186,6 +189,18 @@ the corrected one, its whole answer is refused as a `Clash`. Before you poll, pa
 `apply_edition`, and then the corrected one to `replace_edition`. Replacing alone isn't enough, since it
 only withdraws editions that the ledger has.
 
+## Limits
+- Gaps between samples aren't filled. Ones that come 11 and 9 seconds apart in turn give 57 seconds a
+  minute.
+- A slip in one CSV row's channel isn't noticed. A row for `north ` among rows for `north` is left out.
+- `adds_up` only checks the sum. It passes 600 seconds viewed, with credits of 700 and -100.
+- Long spans are slow when there are many of them, as with editions "until further notice", or a log
+  that's reissued each day for the whole year so far. With a year's viewing, those can take minutes.
+- Recording is slower for homes that change channel all the time: two or three times as long if they do
+  so at every sample.
+
+There are more under "What's proved", where it says what's up to you.
+
 ## What's proved
 **Credits**
 - For every home and minute, the credits add up to exactly the seconds viewed, which are at most 60.
@@ -199,8 +214,8 @@ only withdraws editions that the ledger has.
   unless that channel has a slot for it there.
 - Credits depend only on the home's accepted samples, the editions that remain and the latest plain
   schedules, and not on when or how often they arrived. Order does decide which of two conflicting
-  samples or clashing editions is accepted, which edition a withdrawal finds, and which plain schedule
-  is the latest.
+  samples or clashing editions is accepted, which editions a withdrawal or a replacement finds, and
+  which plain schedule is the latest.
 - `minutes` and `report` list every minute and home with any viewing, once and in order, and no other.
 - Stretches cover their span exactly and in order, and each has the number of the edition that decides
   all of its seconds, or none if no edition does. Neighbors always differ in that. A span with no length
@@ -210,16 +225,19 @@ only withdraws editions that the ledger has.
 - A new sample changes only its own home's credits, in the minutes that it falls in.
 - A plain schedule changes only its own channel's credits, in minutes that overlap a slot that it
   added, removed or altered. It leaves the editions alone.
-- An edition never changes a second of another channel, one outside its span, or one that a higher
-  edition decides. It leaves the plain schedule alone.
+- Applying an edition never changes a second of another channel, one outside its span, or one that a
+  higher edition decides. It leaves the plain schedule alone.
 - A withdrawal takes away just the edition that you named, and changes only the seconds that it decided.
   It leaves the plain schedule alone.
-- No schedule, edition or withdrawal changes the seconds viewed. Each returns one true correction for
-  every home and minute whose credits changed, and for no other, by minute and then by home. A change in
-  just the order of a minute's programs gets none.
+- Replacing is never refused. It leaves the edition that you gave in force, even if it was withdrawn,
+  and withdraws just the remaining ones that clash with it. It leaves the plain schedule alone. If the
+  edition already remains, nothing changes, so doing it twice is the same as doing it once.
+- No schedule, edition, withdrawal or replacement changes the seconds viewed. Each returns one true
+  correction for every home and minute whose credits changed, and for no other, by minute and then by
+  home. A change in just the order of a minute's programs gets none.
 - A repeat changes nothing. That's a sample that's already recorded, the plain schedule that a channel
-  already has, or an edition that was accepted before, even one that's been withdrawn. It doesn't matter
-  what order the slots were listed in.
+  already has, or applying an edition that was accepted before, even one that's been withdrawn. It
+  doesn't matter what order the slots were listed in.
 - A refusal or a failed read changes nothing.
 - Reading and refreshing one channel, from either source, changes no other channel's credits. That
   rests on the answer naming the right channel, which is checked on every read.
@@ -244,8 +262,8 @@ only withdraws editions that the ledger has.
 **CSV**
 - `parse_schedule` gives the schedule the channel that you named.
 - If there's a `channel` column, the schedule has the slots of all that channel's rows, and no others.
-  Text that only has other channels' rows is refused. Finding the column and reading each row are only
-  tested, and so is using every row when there's no such column.
+  Text that only has other channels' rows is refused. Skipping byte order marks, finding the column and
+  reading each row are only tested, and so is using every row when there's no such column.
 - Text that doesn't end in a line break is refused. Refusing a cut after a line break inside quotes is
   only tested.
 
@@ -264,5 +282,7 @@ The proofs start from the samples, schedules and editions that you pass in, so t
   broken rows.
 - The fake sources, with tasks that use them at the same time. The one for plain schedules is also
   compared with a model.
+- That a refusal names the first edition in the list that clashes.
+- That many channels, or a long list of editions, cost little more. Scripts compare the times.
 - The 60-second limit on a read, and the wording of the error messages.
 - That the four examples above run in a program that adds the package with no grants.
