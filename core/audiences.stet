@@ -25,8 +25,7 @@ fn Ledger.heard_in(self, minute: Minute, channel: Channel) -> List<(Minute, Home
   claim result.all_distinct(pair => pair)
 
   positions = audiences_of(@audiences, channel).get(minute) else return []
-  homes = @logs.get(minute) else panic("a minute with an audience has logs")
-  positions.map(position => (minute, homes.key_at(position)))
+  positions.map(position => (minute, @logs[minute].key_at(position)))
 }
 
 // The claims are written in terms of these definitions.
