@@ -193,6 +193,7 @@ only withdraws editions that the ledger has.
 - Gaps between samples aren't filled. Ones that come 11 and 9 seconds apart in turn give 57 seconds a
   minute.
 - A slip in one CSV row's channel isn't noticed. A row for `north ` among rows for `north` is left out.
+- A byte order mark inside the first name's quotes is part of that name, so it hides a `channel` column.
 - `adds_up` only checks the sum. It passes 600 seconds viewed, with credits of 700 and -100.
 - Long spans are slow when there are many of them, as with editions "until further notice", or a log
   that's reissued each day for the whole year so far. With a year's viewing, those can take minutes.
