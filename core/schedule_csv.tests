@@ -1,3 +1,5 @@
+import ../tests/helpers { refusal }
+
 test "columns are found by name, and times may have any offset" {
   text = """
     end,genre,program,start
@@ -49,9 +51,7 @@ test "a broken row refuses the whole text, even after a good one" {
     ("Quiz,1970-01-01T00:01:00Z,9999-12-31T23:59:59-01:00", "end: {not_a_time}"),
   )
 
-  var message = ""
-  _ = parse_slots("one", "{good}{broken}\n") catch e { message = "{e}" }
-  expect message == "{reason}, on line 3"
+  expect refusal(() => parse_slots("one", "{good}{broken}\n")) == "{reason}, on line 3"
 }
 
 test "a spreadsheet's byte order mark, line endings and blank rows are accepted" {

@@ -2,17 +2,19 @@
 
 import crediter { Clash, Edition, Sample, Schedule, Span, Stretch, parse_schedule }
 import ./evening {
-  after_all_three, altered_plan, as_planned, at, corrected, credits, describe, edition,
-  ledger_after, log, patch, patch_over_plan, plan, slot, span, stretch, the_day,
+  after_all_three, altered_plan, as_planned, edition, ledger_after, log, patch, patch_over_plan,
+  plan,
+}
+import ./helpers {
+  at, corrected, credits, describe, refusal, slot, span, stretch, the_day, the_next_day,
 }
 
 test "tomorrow's plan leaves today's credits alone, and may have the same number" {
   var ledger = ledger_after([])
   expect corrected(ledger.apply_edition(plan())) == as_planned
 
-  tomorrow = Span { start: at("06:00:00", 8), end: at("06:00:00", 9) }
-  expect ledger.apply_edition(edition(1, tomorrow, [slot("Film", "20:00:00", "22:00:00", 8)]))
-    .is_empty()
+  tomorrows_plan = edition(1, the_next_day(), [slot("Film", "20:00:00", "22:00:00", 8)])
+  expect ledger.apply_edition(tomorrows_plan).is_empty()
   expect credits(ledger) == as_planned
 
   (start, end) = (at("12:00:00"), at("12:00:00", 8))
@@ -53,9 +55,8 @@ test "the plan is a repeat with its slots in the other order, or read from CSV" 
 test "another edition with the plan's number is refused if it overlaps, though the log hides both" {
   var ledger = ledger_after([plan(), log(), patch()])
   refused = each(altered_plan(), edition(1, span("05:00:00", "06:00:01"), []))
-  var message = ""
-  _ = ledger.apply_edition(refused) catch e { message = "{e}" }
-  expect message == "north has two different editions numbered 1, and their spans overlap"
+  expect refusal(() => ledger.apply_edition(refused))
+    == "north has two different editions numbered 1, and their spans overlap"
   expect credits(ledger) == after_all_three
 
   // This one would clash with the second of those, if that had been kept.
@@ -65,9 +66,8 @@ test "another edition with the plan's number is refused if it overlaps, though t
 test "an edition is refused if it has no length, or a slot from the next day" {
   expect edition(1, span("20:00:00", "20:00:00"), []) fails :empty_span(_)
 
-  var message = ""
-  _ = edition(1, the_day(), [slot("Dawn", "06:00:00", "07:00:00", 8)]) catch e { message = "{e}" }
-  expect message == "Dawn at 2027-01-08T06:00:00.000Z is outside the edition's span"
+  expect refusal(() => edition(1, the_day(), [slot("Dawn", "06:00:00", "07:00:00", 8)]))
+    == "Dawn at 2027-01-08T06:00:00.000Z is outside the edition's span"
 
   var ledger = ledger_after([])
   expect ledger.apply_edition(edition(1, the_day(), [

@@ -1,26 +1,7 @@
 // An evening on the channel north, with three editions of it, which the tests of editions share.
 
-import crediter {
-  Correction, Edition, Ledger, Program, Sample, Schedule, Second, Slot, Span, Stretch, Viewing,
-}
-import time
-
-// A time of day on 7 January 2027, or on another day of that month.
-pub fn at(clock: Str, day: Int = 7) -> Second {
-  Second.of(time.parse("2027-01-{day.zero_pad(2)}T{clock}Z") else panic("not a time"))
-}
-
-pub fn span(start: Str, end: Str) -> Span { Span { start: at(start), end: at(end) } }
-
-pub fn the_day() -> Span { Span { start: at("06:00:00"), end: at("06:00:00", 8) } }
-
-pub fn slot(program: Str, start: Str, end: Str, day: Int = 7) -> Slot {
-  Slot { program: Program(program), start: at(start, day), end: at(end, day) }
-}
-
-pub fn stretch(start: Str, end: Str, number: Int?) -> Stretch {
-  Stretch { start: at(start), end: at(end), number }
-}
+import crediter { Edition, Ledger, Sample, Schedule, Second, Slot, Span }
+import ./helpers { at, slot, span, the_day }
 
 pub fn edition(number: Int, during: Span, slots: [Slot]) -> Edition {
   Edition(Schedule("north", slots), during, number)
@@ -49,19 +30,6 @@ pub fn ledger_after(editions: [Edition]) -> Ledger {
 
   for each_edition in editions { ledger.apply_edition(each_edition) }
   ledger
-}
-
-pub fn describe(viewing: Viewing) -> Text {
-  parts = viewing.credits.map((airing, seconds) => "{airing.program else "none"} {seconds}")
-  "{time.time_of_day(viewing.minute.moment())} {parts.join(", ")}"
-}
-
-pub fn credits(ledger: Ledger) -> List<Text> {
-  ledger.minutes().flat_map(minute => ledger.report(minute)).map(describe)
-}
-
-pub fn corrected(corrections: [Correction]) -> List<Text> {
-  corrections.map(correction => describe(correction.after))
 }
 
 pub const as_planned: List<Text> = [

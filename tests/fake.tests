@@ -3,10 +3,9 @@
 import crediter { Channel, Program, Schedule, ScheduleSource, Slot }
 import net { Host }
 import tasks
+import ./helpers { host }
 
 with crediter
-
-const host: Host = "schedules.example"
 
 // A schedule's only program is named after its version.
 fn version(number: Int, channel: Channel = "one") -> Schedule {

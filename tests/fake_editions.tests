@@ -5,14 +5,10 @@ import crediter {
 }
 import net { Host }
 import tasks
-import ./evening {
-  after_all_three, as_planned, corrected, credits, ledger_after, log, patch, patch_over_plan, plan,
-  span, the_day,
-}
+import ./evening { after_all_three, as_planned, ledger_after, log, patch, patch_over_plan, plan }
+import ./helpers { corrected, credits, host, span, the_day }
 
 with crediter
-
-const host: Host = "schedules.example"
 
 fn editions_during(during: Span, from: Host = host, channel: Channel = "north") -> List<Edition> {
   :found(editions) = EditionSource.read(from, channel, during) else panic("the fake always answers")

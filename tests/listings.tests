@@ -1,7 +1,7 @@
 // Reads listings that have several channels' rows, or were cut off.
 
-import crediter { Airing, Channel, Ledger, Minute, Program, Sample, Second, Slot, parse_schedule }
-import time
+import crediter { Airing, Channel, Ledger, Minute, Program, Sample, Slot, parse_schedule }
+import ./helpers { at, refusal, slot }
 
 const listing = """
   program,start,end,channel
@@ -11,21 +11,11 @@ const listing = """
 
   """
 
-fn at(time_of_day: Str) -> Second {
-  Second.of(time.parse("2027-01-07T{time_of_day}Z") else panic("the tests' times are valid"))
-}
-
-fn slot(program: Program, start: Str, end: Str) -> Slot {
-  Slot { program, start: at(start), end: at(end) }
-}
-
 fn news() -> Slot { slot("News", "20:00:00", "20:30:00") }
 fn quiz() -> Slot { slot("Quiz", "20:30:00", "21:00:00") }
 
-// The message that the text is refused with.
-fn refusal(channel: Channel, text: Str) -> Text {
-  _ = parse_schedule(channel, text) catch e { return "{e}" }
-  "it wasn't refused"
+fn parse_refusal(channel: Channel, text: Str) -> Text? {
+  refusal(() => parse_schedule(channel, text))
 }
 
 test "a home isn't credited with a program that was on another channel" {
@@ -58,7 +48,7 @@ test "each channel gets just its own rows" {
 // Otherwise a misspelled name would withdraw every slot.
 test "a channel that has none of the rows is refused, by name" {
   name = each("North", "east", "north ", "nort", "")
-  expect refusal(Channel(name), listing) == "none of the rows is for the channel \"{name}\""
+  expect parse_refusal(Channel(name), listing) == "none of the rows is for the channel \"{name}\""
 }
 
 test "a header alone has no slots for any channel, even with empty rows after it" {
@@ -69,12 +59,13 @@ test "a header alone has no slots for any channel, even with empty rows after it
 // Otherwise an error page that happens to say "channel" would withdraw every slot.
 test "a header with a channel column still needs the others" {
   (header, missing) = each(("channel", "program"), ("channel,program,start", "end"))
-  expect refusal("north", "{header}\n") == "{missing}: there's no column with this name, on line 1"
+  expect parse_refusal("north", "{header}\n")
+    == "{missing}: there's no column with this name, on line 1"
 }
 
 test "empty rows among a listing's are skipped, and a row with only a channel isn't empty" {
   expect parse_schedule("north", listing.replace("Film", "\n,,,\nFilm")).slots == [news(), quiz()]
-  expect refusal("north", "{listing},,,south\n") == "program: can't be blank, on line 5"
+  expect parse_refusal("north", "{listing},,,south\n") == "program: can't be blank, on line 5"
 }
 
 test "an unreadable row refuses the text, whichever channel it's for" {
@@ -89,20 +80,21 @@ test "an unreadable row refuses the text, whichever channel it's for" {
     ),
   )
 
-  expect refusal(Channel(each("north", "south")), listing.replace(good, bad)) == message
+  expect parse_refusal(Channel(each("north", "south")), listing.replace(good, bad)) == message
 }
 
 test "an overlap only counts on its own channel" {
   text = "{listing}Sport,2027-01-07T20:30:00Z,2027-01-07T21:30:00Z,south\n"
   expect parse_schedule("north", text).slots == [news(), quiz()]
-  expect refusal("south", text)
+  expect parse_refusal("south", text)
     == "Film at 2027-01-07T20:00:00.000Z overlaps Sport at 2027-01-07T20:30:00.000Z"
 }
 
 test "a slot with no length only counts on its own channel" {
   text = "{listing}Sport,2027-01-07T22:00:00Z,2027-01-07T22:00:00Z,south\n"
   expect parse_schedule("north", text).slots == [news(), quiz()]
-  expect refusal("south", text) == "Sport at 2027-01-07T22:00:00.000Z doesn't end after it starts"
+  expect parse_refusal("south", text)
+    == "Sport at 2027-01-07T22:00:00.000Z doesn't end after it starts"
 }
 
 test "only a column named exactly channel picks the rows" {
@@ -111,7 +103,7 @@ test "only a column named exactly channel picks the rows" {
   expect parse_schedule("north", "{other},program,start,end\n{row}").slots == [news()]
 
   exact = each("\u{feff}channel", "\"channel\"", "\nchannel")
-  expect refusal("north", "{exact},program,start,end\n{row}")
+  expect parse_refusal("north", "{exact},program,start,end\n{row}")
     == "none of the rows is for the channel \"north\""
 }
 
@@ -134,7 +126,7 @@ test "a byte order mark anywhere else is part of its name or its cell" {
 
   expect parse_schedule("north", "\u{feff}{header},start,end\nsouth,News,{times}\n").slots
     == [news()]
-  expect refusal("north", "program,\u{feff}start,end\n")
+  expect parse_refusal("north", "program,\u{feff}start,end\n")
     == "start: there's no column with this name (no field matches '\u{feff}start'), on line 1"
   expect parse_schedule("north", "program,start,end\n\u{feff}News,{times}\n").slots
     == [slot("\u{feff}News", "20:00:00", "20:30:00")]
@@ -144,25 +136,26 @@ const cut_off = "the text doesn't end in a line break, so it may have been cut o
 
 test "a time that lost the end of its offset is refused" {
   text = "program,start,end\nNews,2027-01-07T20:00:00+05:30,2027-01-07T20:30:00+05"
-  expect refusal("north", text + each("", ":30", ":30\r")) == cut_off
+  expect parse_refusal("north", text + each("", ":30", ":30\r")) == cut_off
   expect parse_schedule("north", text + each(":30\n", ":30\r\n")).slots
     == [slot("News", "14:30:00", "15:00:00")]
 }
 
 test "a name that lost its end is refused" {
   text = "start,end,program\n2027-01-07T20:00:00Z,2027-01-07T20:30:00Z,Ne"
-  expect refusal("north", text) == cut_off
+  expect parse_refusal("north", text) == cut_off
 }
 
 test "a header with no line break is refused, and so is empty text" {
-  expect refusal("north", each("program,start,end", "program,start,end,channel", "")) == cut_off
+  expect parse_refusal("north", each("program,start,end", "program,start,end,channel", ""))
+    == cut_off
 }
 
 test "a listing that's cut is only accepted right after a line break" {
   var accepted = List<(Int, List<Slot>)>()
   for size in 0..listing.size {
     text = listing[..size]
-    if refusal("north", text) == cut_off { continue }
+    if parse_refusal("north", text) == cut_off { continue }
     expect text.ends_with("\n")
     accepted.push((text.count("\n"), parse_schedule("north", text).slots))
   }
@@ -172,6 +165,6 @@ test "a listing that's cut is only accepted right after a line break" {
 
 test "a cut after a line break in a quoted cell is refused" {
   text = "program,start,end,synopsis\nNews,2027-01-07T20:00:00Z,2027-01-07T20:30:00Z,\"Floods.\n"
-  expect refusal("north", text) == "a quote isn't closed, on line 2"
+  expect parse_refusal("north", text) == "a quote isn't closed, on line 2"
   expect parse_schedule("north", "{text}Weather.\"\n").slots == [news()]
 }

@@ -1,6 +1,7 @@
 // Reads schedules from CSV, as a user's provider would.
 
 import crediter { Airing, Channel, Ledger, Program, Sample, Schedule, Second, Slot, parse_schedule }
+import ./helpers { refusal }
 
 fn all_minute(program: Str) -> Text {
   "program,start,end\n{program},1970-01-01T00:00:00Z,1970-01-01T00:01:00Z\n"
@@ -20,9 +21,8 @@ test "each channel's samples go to the programs in its own CSV" {
 
 test "a bad schedule in CSV is refused before it can be applied" {
   text = "program,start,end\nQuiz,1970-01-01T00:10:00Z,1970-01-01T00:10:00Z\n"
-  var message = ""
-  _ = parse_schedule("one", text) catch e { message = "{e}" }
-  expect message == "Quiz at 1970-01-01T00:10:00.000Z doesn't end after it starts"
+  expect refusal(() => parse_schedule("one", text))
+    == "Quiz at 1970-01-01T00:10:00.000Z doesn't end after it starts"
 }
 
 // Skipping it would withdraw its slot.

@@ -6,10 +6,10 @@ import crediter {
 import net { Host }
 import sim
 import tasks
+import ./helpers { host, refusal }
 
 with crediter
 
-const host: Host = "schedules.example"
 const news = Airing { channel: "one", program: Program("News") }
 
 // The news is followed by a quiz.
@@ -99,9 +99,7 @@ test "a failed read says why, and leaves the credits as they were" {
   )
 
   ScheduleSource.read.answer_next(answer)
-  var message = ""
-  _ = refresh(edit ledger, ScheduleSource.read(host, "one")) catch e { message = "{e}" }
-  expect message == reason
+  expect refusal(() => refresh(edit ledger, ScheduleSource.read(host, "one"))) == reason
   expect seconds_of_news(ledger) == 20
 }
 

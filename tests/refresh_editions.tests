@@ -4,12 +4,8 @@ import crediter { Channel, Clash, Edition, EditionSource, Ledger, Schedule, Span
 import net { Host }
 import sim
 import tasks
-import ./evening {
-  after_all_three, altered_plan, as_planned, corrected, credits, describe, ledger_after, log, patch,
-  plan, span, the_day,
-}
-
-const host: Host = "schedules.example"
+import ./evening { after_all_three, altered_plan, as_planned, ledger_after, log, patch, plan }
+import ./helpers { corrected, credits, describe, host, refusal, span, the_day }
 
 // Gives the same answer, whatever was asked for.
 type CannedSource { editions: List<Edition>, delay: Duration = 0s }
@@ -66,9 +62,8 @@ test "a failed read of editions says why, and changes nothing" {
     (:cut_short(:unknown_channel), "no complete answer came from the schedule host"),
   )
 
-  var ledger = ledger_after([plan()]), message = ""
-  _ = refresh_editions(edit ledger, answer) catch e { message = "{e}" }
-  expect message == reason
+  var ledger = ledger_after([plan()])
+  expect refusal(() => refresh_editions(edit ledger, answer)) == reason
   expect credits(ledger) == as_planned
 }
 

@@ -4,9 +4,8 @@ import crediter {
   Clash, Correction, Edition, EditionSource, Ledger, NoSuchEdition, Sample, Slot, Span,
   refresh_editions,
 }
-import ./evening { at, credits, describe, edition, slot, the_day }
-
-fn the_next_day() -> Span { Span { start: at("06:00:00", 8), end: at("06:00:00", 9) } }
+import ./evening { edition }
+import ./helpers { at, changes, credits, host, slot, the_day, the_next_day }
 
 fn good_log() -> Edition {
   edition(2, the_day(), [slot("Film", "20:00:00", "21:00:00")])
@@ -35,23 +34,16 @@ fn two_evenings(editions: [Edition]) -> Ledger {
   ledger
 }
 
-fn changes(corrections: [Correction]) -> List<Text> {
-  corrections.map(correction => {
-    day = "{correction.after.minute.moment()}"[8..10]
-    "{day} {describe(correction.before)} -> {describe(correction.after)}".replace("20:00:00 ", "")
-  })
-}
-
 const mended: List<Text> = ["20:00:00 Film 60", "20:00:00 Sport 60"]
 
 fn poll(edit ledger: Ledger) -> List<Correction> {
   both_days = Span { start: the_day().start, end: the_next_day().end }
-  refresh_editions(edit ledger, EditionSource.read("tv.example", "north", both_days))
+  refresh_editions(edit ledger, EditionSource.read(host, "north", both_days))
 }
 
 test "mending one day's log leaves the day before's" {
   var ledger = two_evenings([good_log(), wrong_log()])
-  expect changes(ledger.replace_edition(corrected_log())) == ["08 Quiz 60 -> Sport 60"]
+  expect changes(ledger.replace_edition(corrected_log())) == ["08 20:00:00 Quiz 60 -> Sport 60"]
   expect credits(ledger) == mended
 }
 
@@ -63,7 +55,7 @@ test "mending twice leaves the corrected log in force" {
 }
 
 test "a host that still has the replaced log can be polled as before" with crediter {
-  for log in all_three() { EditionSource.publish("tv.example", log) }
+  for log in all_three() { EditionSource.publish(host, log) }
   var ledger = two_evenings([good_log(), wrong_log()])
   ledger.replace_edition(corrected_log())
   expect poll(edit ledger).is_empty()
@@ -71,13 +63,13 @@ test "a host that still has the replaced log can be polled as before" with credi
 }
 
 test "a new ledger can poll such a host once it has replaced the wrong log" with crediter {
-  for log in all_three() { EditionSource.publish("tv.example", log) }
+  for log in all_three() { EditionSource.publish(host, log) }
   var ledger = two_evenings([])
   expect poll(edit ledger) fails Clash { channel: "north", number: 2 }
 
   ledger.apply_edition(wrong_log())
   ledger.replace_edition(corrected_log())
-  expect changes(poll(edit ledger)) == ["07 none 60 -> Film 60"]
+  expect changes(poll(edit ledger)) == ["07 20:00:00 none 60 -> Film 60"]
   expect credits(ledger) == mended
 }
 
@@ -85,11 +77,11 @@ test "only replacing brings a withdrawn log back, and it can be withdrawn again"
   var ledger = two_evenings([good_log(), wrong_log()])
   for _ in 0..2 {
     expect changes(ledger.withdraw_edition("north", 2, at("00:00:00", 8)))
-      == ["07 Film 60 -> none 60"]
+      == ["07 20:00:00 Film 60 -> none 60"]
     expect ledger.apply_edition(good_log()).is_empty()
     expect credits(ledger) == ["20:00:00 none 60", "20:00:00 Quiz 60"]
 
-    expect changes(ledger.replace_edition(good_log())) == ["07 none 60 -> Film 60"]
+    expect changes(ledger.replace_edition(good_log())) == ["07 20:00:00 none 60 -> Film 60"]
     expect credits(ledger) == ["20:00:00 Film 60", "20:00:00 Quiz 60"]
   }
 }
@@ -99,19 +91,20 @@ test "every edition that clashes is withdrawn whole, even outside the new one's 
   across = edition(2, Span { start, end }, [Slot { program: "News", start, end }])
   var ledger = two_evenings([good_log(), wrong_log()])
   expect changes(ledger.replace_edition(across))
-    == ["07 Film 60 -> none 30, News 30", "08 Quiz 60 -> News 30, none 30"]
+    == ["07 20:00:00 Film 60 -> none 30, News 30", "08 20:00:00 Quiz 60 -> News 30, none 30"]
   expect changes(ledger.replace_edition(good_log()))
-    == ["07 none 30, News 30 -> Film 60", "08 News 30, none 30 -> none 60"]
+    == ["07 20:00:00 none 30, News 30 -> Film 60", "08 20:00:00 News 30, none 30 -> none 60"]
 }
 
 test "there may be nothing to withdraw, and a higher edition still decides" {
   news = slot("News", "20:00:00", "20:00:20", 8)
   var ledger = two_evenings([edition(3, Span { start: news.start, end: news.end }, [news])])
-  expect changes(ledger.replace_edition(wrong_log())) == ["08 News 20, none 40 -> News 20, Quiz 40"]
-  expect changes(ledger.replace_edition(corrected_log()))
-    == ["08 News 20, Quiz 40 -> News 20, Sport 40"]
   expect changes(ledger.replace_edition(wrong_log()))
-    == ["08 News 20, Sport 40 -> News 20, Quiz 40"]
+    == ["08 20:00:00 News 20, none 40 -> News 20, Quiz 40"]
+  expect changes(ledger.replace_edition(corrected_log()))
+    == ["08 20:00:00 News 20, Quiz 40 -> News 20, Sport 40"]
+  expect changes(ledger.replace_edition(wrong_log()))
+    == ["08 20:00:00 News 20, Sport 40 -> News 20, Quiz 40"]
 }
 
 test "a minute that both logs agree on isn't corrected" {
@@ -121,6 +114,6 @@ test "a minute that both logs agree on isn't corrected" {
 
   // The wrong log is gone all the same, so there's just one to withdraw.
   expect changes(ledger.withdraw_edition("north", 2, at("20:00:00", 8)))
-    == ["08 Quiz 60 -> none 60"]
+    == ["08 20:00:00 Quiz 60 -> none 60"]
   expect ledger.withdraw_edition("north", 2, at("20:00:00", 8)) fails NoSuchEdition { .. }
 }

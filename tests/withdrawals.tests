@@ -1,21 +1,20 @@
 // Withdraws editions that were accepted by mistake.
 
 import crediter {
-  Channel, Clash, Correction, Edition, EditionSource, NoSuchEdition, Schedule, Span, Stretch,
-  parse_schedule, refresh_editions,
+  Channel, Clash, Edition, EditionSource, NoSuchEdition, Schedule, Span, Stretch, parse_schedule,
+  refresh_editions,
 }
 import ./evening {
-  after_all_three, altered_plan, as_planned, at, corrected, credits, describe, edition,
-  ledger_after, log, patch, patch_over_plan, plan, slot, span, stretch, the_day,
+  after_all_three, altered_plan, as_planned, edition, ledger_after, log, patch, patch_over_plan,
+  plan,
 }
-
-fn changes(corrections: [Correction]) -> List<Text> {
-  corrections.map(correction => "{describe(correction.before)} -> {describe(correction.after)}")
+import ./helpers {
+  at, changes, corrected, credits, host, refusal, slot, span, stretch, the_day, the_next_day,
 }
 
 const patch_undone: List<Text> = [
-  "20:01:00 News 60 -> 20:01:00 Film 60",
-  "20:02:00 News 10, none 20, Film 30 -> 20:02:00 Film 60",
+  "07 20:01:00 News 60 -> Film 60",
+  "07 20:02:00 News 10, none 20, Film 30 -> Film 60",
 ]
 
 const no_programs: List<Text> = ["20:00:00 none 60", "20:01:00 none 60", "20:02:00 none 60"]
@@ -38,9 +37,9 @@ test "withdrawing a hidden edition corrects nothing, and it isn't uncovered late
   var ledger = ledger_after([plan(), log()])
   expect ledger.withdraw_edition("north", 1, at("06:00:00")).is_empty()
   expect changes(ledger.withdraw_edition("north", 2, at("06:00:00"))) == [
-    "20:00:00 Film 60 -> 20:00:00 none 60",
-    "20:01:00 Film 60 -> 20:01:00 none 60",
-    "20:02:00 Film 60 -> 20:02:00 none 60",
+    "07 20:00:00 Film 60 -> none 60",
+    "07 20:01:00 Film 60 -> none 60",
+    "07 20:02:00 Film 60 -> none 60",
   ]
   expect ledger.stretches("north", the_day())
     == [Stretch { start: the_day().start, end: the_day().end, number: none }]
@@ -61,10 +60,9 @@ test "a withdrawal that fits no edition is refused, and changes nothing" {
     ("south", 3, "20:01:00"),
   )
 
-  var ledger = ledger_after([plan(), log(), patch()]), message = ""
+  var ledger = ledger_after([plan(), log(), patch()])
   stretches = ledger.stretches("north", the_day())
-  _ = ledger.withdraw_edition(channel, number, at(clock)) catch e { message = "{e}" }
-  expect message
+  expect refusal(() => ledger.withdraw_edition(channel, number, at(clock)))
     == "{channel} has no edition numbered {number} to withdraw at 2027-01-07T{clock}.000Z"
   expect credits(ledger) == after_all_three
   expect ledger.stretches("north", the_day()) == stretches
@@ -79,7 +77,7 @@ test "a withdrawal that fits no edition is refused, and changes nothing" {
 }
 
 test "an edition with the same number for another span stays" {
-  tomorrow = Span { start: at("06:00:00", 8), end: at("06:00:00", 9) }
+  tomorrow = the_next_day()
   var ledger = ledger_after([plan(), edition(1, tomorrow, [])])
   expect ledger.withdraw_edition("north", 1, tomorrow.start).is_empty()
 
@@ -140,22 +138,22 @@ test "a withdrawn edition doesn't clash with its correction, whichever comes fir
 }
 
 test "a host that still has a withdrawn edition can be polled as before" with crediter {
-  EditionSource.publish("tv.example", plan())
-  EditionSource.publish("tv.example", edition(2, the_day(), []))
-  EditionSource.publish_after(2, "tv.example", patch())
-  EditionSource.publish_after(3, "tv.example", log())
+  EditionSource.publish(host, plan())
+  EditionSource.publish(host, edition(2, the_day(), []))
+  EditionSource.publish_after(2, host, patch())
+  EditionSource.publish_after(3, host, log())
 
   var ledger = ledger_after([])
-  refresh_editions(edit ledger, EditionSource.read("tv.example", "north", the_day()))
+  refresh_editions(edit ledger, EditionSource.read(host, "north", the_day()))
   expect corrected(ledger.withdraw_edition("north", 2, at("20:00:00"))) == as_planned
 
   for expected in [[], patch_over_plan, [after_all_three[0], after_all_three[2]], []] {
-    answer = EditionSource.read("tv.example", "north", the_day())
+    answer = EditionSource.read(host, "north", the_day())
     expect corrected(refresh_editions(edit ledger, answer)) == expected
   }
 }
 
-test "an edition that was withdrawn by mistake can come back as two that split its span" {
+test "two editions may share out a withdrawn one's span under its number, and make one stretch" {
   var ledger = ledger_after([plan(), log(), patch()])
   ledger.withdraw_edition("north", 2, at("20:00:00"))
   ledger.apply_editions([
