@@ -1,7 +1,121 @@
-// Reads listings that have several channels' rows, or were cut off.
+// Reads CSV that's written out by hand: first the header and the rows, then the channel column,
+// byte order marks, and text that was cut off.
 
-import crediter { Airing, Channel, Ledger, Minute, Program, Sample, Slot, parse_schedule }
+import crediter {
+  Airing, BadListing, BadSchedule, Channel, Ledger, Minute, Program, Sample, Second, Slot,
+  parse_schedule,
+}
+import csv
 import ./helpers { at, refusal, slot }
+
+fn parse_refusal(channel: Channel, text: Str) -> Text? {
+  refusal(() => parse_schedule(channel, text))
+}
+
+fn all_minute(program: Str) -> Text {
+  "program,start,end\n{program},1970-01-01T00:00:00Z,1970-01-01T00:01:00Z\n"
+}
+
+// The header and the rows.
+
+test "columns are found by name, and times may have any offset" {
+  text = """
+    end,genre,program,start
+    1970-01-01T01:01:30+01:00,news,"News, then weather",1970-01-01T00:00:00.000Z
+
+    """
+
+  expect parse_schedule("one", text).slots
+    == [Slot { program: "News, then weather", start: 0, end: 90 }]
+}
+
+test "a header alone is a schedule with no slots" {
+  expect parse_schedule("one", "program,start,end\n").slots.is_empty()
+}
+
+// Otherwise an empty reply or an error page would withdraw all of a channel's slots.
+test "text without the header isn't an empty schedule" {
+  expect parse_schedule("one", "") fails BadListing.no_last_line_break
+
+  (text, missing) =
+    each(("\n", "program"), ("Service unavailable\n", "program"), ("program,start\n", "end"))
+  expect parse_schedule("one", text) fails csv.RecordError(e)
+    and e.line == 1
+    and e.column == missing
+}
+
+test "a program's name keeps its case and its spaces" {
+  name = each("News", "NEWS", " news ")
+  expect parse_schedule("one", all_minute(name)).slots[0].program == Program(name)
+}
+
+test "each channel's samples go to the programs in its own CSV" {
+  var ledger = Ledger()
+  ledger.apply(parse_schedule("north", all_minute("News")))
+  ledger.apply(parse_schedule("south", all_minute("Sport")))
+  ledger.record(Sample { home: "ann", at: 0, channel: "north" })
+  ledger.record(Sample { home: "ann", at: 10, channel: "south" })
+  expect ledger.credits("ann", 0).credits.into_list() == [
+    (Airing { channel: "north", program: Program("News") }, 10),
+    (Airing { channel: "south", program: Program("Sport") }, 10),
+  ]
+}
+
+test "a year of half-hour slots is read to its end" {
+  slots = List.filled_by(365 * 48, n => Slot {
+    program: Program("Show {n}"),
+    start: Second(n * 1800),
+    end: Second(n * 1800 + 1800),
+  })
+
+  lines = slots.map(slot => "{slot.program},{slot.start.moment()},{slot.end.moment()}\n")
+  expect parse_schedule("one", "program,start,end\n{lines.join("")}").slots == slots
+}
+
+test "a bad cell is refused, with its line and column" {
+  (row, column) = each(
+    (" ,1970-01-01T00:00:00Z,1970-01-01T00:01:00Z", "program"),
+    ("News,1970-01-01T00:00:00,1970-01-01T00:01:00Z", "start"),
+    ("News,1970-01-01T00:00:00Z,1970-01-01T00:01:00.5Z", "end"),
+    ("News,1970-01-01T00:00:00Z,", "end"),
+  )
+
+  expect parse_schedule("one", "program,start,end\n{row}\n") fails csv.RecordError(e)
+    and e.line == 2
+    and e.column == column
+}
+
+// Skipping one would withdraw its slot.
+test "a broken row refuses the whole text, even after a good one" {
+  good = "program,start,end\nNews,1970-01-01T00:00:00Z,1970-01-01T00:01:00Z\n"
+  expect parse_schedule("one", good).slots.size == 1
+
+  not_a_time = "must be a date and time, such as 2026-01-02T03:04:05Z"
+  (broken, reason) = each(
+    ("Quiz,1970-01-01T00:01:00Z", "a row has a different number of cells than the header"),
+    ("Quiz,1970-01-01T00:01:00Z,1970-01-01T00:0", "end: {not_a_time}"),
+    ("\"Quiz,1970-01-01T00:01:00Z,1970-01-01T00:02:00Z", "a quote isn't closed"),
+    ("Quiz,1970-01-01T00:01:00.001Z,1970-01-01T00:02:00Z", "start: must be a whole second"),
+    ("Quiz,1970-02-30T00:00:00Z,1970-03-30T00:00:00Z", "start: {not_a_time}"),
+    ("Quiz,1970-01-01T00:01:00Z,9999-12-31T23:59:59-01:00", "end: {not_a_time}"),
+  )
+
+  expect parse_refusal("one", "{good}{broken}\n") == "{reason}, on line 3"
+}
+
+test "a bad schedule in CSV is refused before it can be applied" {
+  text = "program,start,end\nQuiz,1970-01-01T00:10:00Z,1970-01-01T00:10:00Z\n"
+  expect parse_refusal("one", text)
+    == "Quiz at 1970-01-01T00:10:00.000Z doesn't end after it starts"
+}
+
+// Skipping it would withdraw its slot.
+test "a slot that passes midnight with the same date is refused, even after a good one" {
+  text = "{all_minute("News")}Film,1970-01-01T23:00:00Z,1970-01-01T01:00:00Z\n"
+  expect parse_schedule("one", text) fails BadSchedule.no_length(_)
+}
+
+// The channel column.
 
 const listing = """
   program,start,end,channel
@@ -13,10 +127,6 @@ const listing = """
 
 fn news() -> Slot { slot("News", "20:00:00", "20:30:00") }
 fn quiz() -> Slot { slot("Quiz", "20:30:00", "21:00:00") }
-
-fn parse_refusal(channel: Channel, text: Str) -> Text? {
-  refusal(() => parse_schedule(channel, text))
-}
 
 test "a home isn't credited with a program that was on another channel" {
   text = """
@@ -107,6 +217,13 @@ test "only a column named exactly channel picks the rows" {
     == "none of the rows is for the channel \"north\""
 }
 
+// Byte order marks.
+
+test "a spreadsheet's byte order mark, line endings and blank rows are accepted" {
+  text = "\u{feff}program,start,end\r\n,,\r\nNews,1970-01-01T00:00:00Z,1970-01-01T00:01:00Z\r\n"
+  expect parse_schedule("one", text).slots == [Slot { program: "News", start: 0, end: 60 }]
+}
+
 test "byte order marks before the header are no part of its first name" {
   lead = each("\u{feff}\u{feff}", "\n\u{feff}", "\u{feff}\r\n\u{feff}\u{feff}")
   own = "News,2027-01-07T20:00:00Z,2027-01-07T20:00:30Z\n"
@@ -131,6 +248,8 @@ test "a byte order mark anywhere else is part of its name or its cell" {
   expect parse_schedule("north", "program,start,end\n\u{feff}News,{times}\n").slots
     == [slot("\u{feff}News", "20:00:00", "20:30:00")]
 }
+
+// Text that was cut off.
 
 const cut_off = "the text doesn't end in a line break, so it may have been cut off"
 

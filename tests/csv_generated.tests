@@ -1,6 +1,25 @@
-// Writes generated listings as CSV, and compares what's read with what was written.
+// Writes generated schedules and listings as CSV, and compares what's read with what was written.
 
 import crediter { Channel, Program, Second, Slot, parse_schedule }
+
+// Any text can go in the name, between two letters that keep it from being blank.
+data Show { name: Text, gap: u16, extra_length: u16 }
+type Shows = List<Show> where it.size <= 50
+type Start = Int where -60_000_000_000 <= it <= 250_000_000_000
+
+test "any schedule reads back as it was written" (channel: Channel, first: Start, shows: Shows) {
+  var slots = List<Slot>(), lines = List<Text>(), end = Second(first)
+  for show in shows {
+    start = Second(Int(end) + show.gap)
+    end = Second(Int(start) + 1 + show.extra_length)
+    program = "a{show.name}z"
+    slots.push(Slot { program: Program(program), start, end })
+    lines.push("\"{program.replace("\"", "\"\"")}\",{start.moment()},{end.moment()}\n")
+  }
+
+  schedule = parse_schedule(channel, "program,start,end\n{lines.reversed().join("")}")
+  expect schedule.channel == channel and schedule.slots == slots
+}
 
 // The names are few and alike, so that rows often share one, and a loose comparison shows.
 table Station | id: Str {
