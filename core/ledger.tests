@@ -20,6 +20,16 @@ test "a sample is cut short by an early one in the next minute" {
     == [("one", 2), ("two", 10)]
 }
 
+test "samples that come 11 and 9 seconds apart in turn leave gaps that nothing fills" {
+  var ledger = Ledger()
+  for at in [0, 11, 20, 31, 40, 51] { ledger.record(sample("ames", at, "north")) }
+
+  unscheduled = Airing { channel: "north", program: none }
+  expect ledger.everything()
+      .map(viewing => (viewing.minute, viewing.seconds_viewed, viewing.credits.into_list()))
+    == [(0, 57, [(unscheduled, 57)]), (1, 1, [(unscheduled, 1)])]
+}
+
 test "a log that's uploaded twice counts once" {
   var ledger = Ledger()
   ledger.record(sample("ann", 55, "one"))

@@ -232,6 +232,11 @@ test "byte order marks before the header are no part of its first name" {
   expect parse_schedule("north", lead + text).slots == [slot("News", "20:00:00", "20:00:30")]
 }
 
+test "an empty line among the marks still counts in a refusal's line number" {
+  text = "\u{feff}\n\u{feff}program,start,end\n,2027-01-07T20:00:00Z,2027-01-07T21:00:00Z\n"
+  expect parse_refusal("north", text) == "program: can't be blank, on line 3"
+}
+
 test "a byte order mark anywhere else is part of its name or its cell" {
   times = "2027-01-07T20:00:00Z,2027-01-07T20:30:00Z"
   header = each(
