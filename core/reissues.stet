@@ -2,15 +2,6 @@
 
 part of ledger
 
-// The channel has two different editions with this number, and their spans overlap.
-pub data Clash { channel: Channel, number: Int }
-
-Clash is Shown {
-  fn text(self) -> Text {
-    "{@channel} has two different editions numbered {@number}, and their spans overlap"
-  }
-}
-
 // Lays an edition over the channel's lower ones, and returns a correction for each home and minute
 // whose credits changed, by minute and then by home. Editions may come in any order.
 pub fn Ledger.apply_edition(edit self, edition: Edition) -> ignorable List<Correction> fails Clash {
@@ -73,55 +64,6 @@ pub fn Ledger.apply_editions(edit self, editions: [Edition]) -> ignorable List<C
   @accept(fresh)
   proof unspanned_minutes_stay(unrevised, self, fresh)
   @corrections_to(earlier)
-}
-
-// Says which edition decides each part of the span, and where there's none, in order of time.
-pub fn Ledger.stretches(self, channel: Channel, span: Span) -> List<Stretch> {
-  claim timing.are_stretches_of(result, span, @editions_of(channel))
-
-  timeline = @timelines.get(channel) else return Timeline(channel).stretches(span)
-  timeline.stretches(span)
-}
-
-// Returns a list for each channel, with the positions of its editions, in order.
-fn positions_by_channel(editions: [Edition]) -> List<List<Size>> {
-  claim are_groups_of(result, editions)
-
-  List.filled_by(editions.size, at => Size(at)).group_by(at => editions[at].channel()).values()
-}
-
-// Returns the position of the first edition that clashes.
-fn Ledger.first_clash(self, editions: [Edition], groups: [List<Size>]) -> Size? {
-  proved require are_groups_of(groups, editions)
-  claim match result {
-    some(at) => at < editions.size and @has_clash(editions[at], editions)
-    none => every edition in editions { not @has_clash(edition, editions) }
-  }
-
-  var first: Size? = none
-  for n, group in groups {
-    invariant match first {
-      some(at) => at < editions.size and @has_clash(editions[at], editions)
-      none => every done in groups[..n] {
-        every at in done { not @has_clash(editions[at], editions) }
-      }
-    }
-
-    at = group.first_where(at => @would_clash(editions[at], editions, group)) else continue
-    first = min(at, first else at)
-  }
-
-  first
-}
-
-// `group` has the positions of all the editions of this one's channel.
-fn Ledger.would_clash(self, edition: Edition, editions: [Edition], group: [Size]) -> Bool {
-  proved require is_group_of(group, editions, edition.schedule.channel)
-  claim result == @has_clash(edition, editions)
-
-  if @is_withdrawn(edition) { return false }
-  group.any(at => edition.clashes_with(editions[at]) and not @is_withdrawn(editions[at]))
-    or @accepted_for(edition.channel()).any(other => edition.clashes_with(other))
 }
 
 fn Ledger.without_repeats(self, editions: [Edition], groups: [List<Size>]) -> List<Edition> {
@@ -236,28 +178,11 @@ fn Ledger.minutes_in(self, channel: Channel, span: Span) -> List<Minute> {
   minutes.filter(minute => heard.has(minute))
 }
 
-fn Ledger.accepted_for(self, channel: Channel) -> [Edition] {
-  if @timelines.get(channel) is some(timeline) { timeline.editions } else { [] }
-}
-
 // The claims are written in terms of these definitions.
-
-pub spec fn Ledger.has_edition(self, edition: Edition) -> Bool {
-  @editions_of(edition.schedule.channel).has(edition)
-}
 
 // Whether the edition was accepted before, even if it's been withdrawn since.
 pub spec fn Ledger.is_repeat(self, edition: Edition) -> Bool {
   @has_edition(edition) or @has_withdrawn(edition)
-}
-
-// Whether the edition clashes with an accepted one, or with one of the others. Withdrawn ones don't
-// count, on either side.
-pub spec fn Ledger.has_clash(self, edition: Edition, others: [Edition]) -> Bool {
-  if @has_withdrawn(edition) { return false }
-
-  (any other in others { clash(edition, other) and not @has_withdrawn(other) })
-    or any other in @editions_of(edition.schedule.channel) { clash(edition, other) }
 }
 
 // Whether this is the other ledger, with these editions added, except for any that it's withdrawn.
@@ -268,15 +193,6 @@ pub spec fn Ledger.is_reissue_of(self, other: Ledger, editions: [Edition]) -> Bo
       is_added = editions.has(edition) and not other.has_withdrawn(edition)
       @has_edition(edition) == (other.has_edition(edition) or is_added)
         and @has_withdrawn(edition) == other.has_withdrawn(edition)
-    }
-}
-
-// Whether the two ledgers credit from the same things, except perhaps for these editions.
-pub spec fn Ledger.differs_only_in(self, other: Ledger, changed: [Edition]) -> Bool {
-  identical(@logs, other.logs)
-    and (every channel: Channel { @plain_slots_of(channel) == other.plain_slots_of(channel) })
-    and every edition: Edition {
-      changed.has(edition) or @has_edition(edition) == other.has_edition(edition)
     }
 }
 
@@ -297,23 +213,6 @@ pub spec fn corrects_exactly(
     }
 }
 
-// Each edition's position is in a group, along with all the others of its channel.
-spec fn are_groups_of(groups: [List<Size>], editions: [Edition]) -> Bool {
-  (every at, _ in editions {
-    any group in groups { group.has(at) }
-  })
-    and every group in groups {
-      every at in group {
-        at < editions.size and is_group_of(group, editions, editions[at].schedule.channel)
-      }
-    }
-}
-
-spec fn is_group_of(group: [Size], editions: [Edition], channel: Channel) -> Bool {
-  (every at in group { at < editions.size })
-    and every at, edition in editions { edition.schedule.channel != channel or group.has(at) }
-}
-
 spec fn Ledger.is_spanned(self, editions: [Edition], home: Home, minute: Minute) -> Bool {
   any edition in editions {
     is_during(minute, edition.span)
@@ -329,28 +228,6 @@ spec fn is_covered(editions: [Edition], channel: Channel, minute: Minute) -> Boo
 
 spec fn is_during(minute: Minute, span: Span) -> Bool {
   Int(span.start) < minute.end() and minute.start() < Int(span.end)
-}
-
-// A second keeps its deciding edition unless that one goes, or a new one has it, with a higher
-// number.
-pub proof fn decider_stays(unrevised: Ledger, revised: Ledger, channel: Channel, second: Int) {
-  spec before = deciding(unrevised.editions_of(channel), second)
-
-  require before is not some(decider) or revised.has_edition(decider)
-  require every edition in revised.editions_of(channel) {
-    unrevised.has_edition(edition)
-      or not edition.spans(second)
-      or before is some(decider) and edition.number <= decider.number
-  }
-
-  claim deciding(revised.editions_of(channel), second) == before
-
-  prove every edition in revised.editions_of(channel) { edition.schedule.channel == channel }
-
-  if deciding(revised.editions_of(channel), second) is some(after) and before is some(decider) {
-    // Two editions that share a number and a second, and don't clash, are the same one.
-    prove not clash(after, decider)
-  }
 }
 
 proof fn unspanned_minutes_stay(unrevised: Ledger, revised: Ledger, editions: [Edition]) {

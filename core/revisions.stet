@@ -207,14 +207,6 @@ pub spec fn has_correction(corrections: [Correction], home: Home, minute: Minute
   }
 }
 
-pub spec fn Ledger.plain_slots_of(self, channel: Channel) -> [Slot] {
-  if @timelines.get(channel) is some(timeline) { timeline.plain.slots } else { [] }
-}
-
-pub spec fn Ledger.editions_of(self, channel: Channel) -> [Edition] {
-  if @timelines.get(channel) is some(timeline) { timeline.editions } else { [] }
-}
-
 // In a minute that a revision doesn't touch, each second goes to the same program as before.
 proof fn untouched_minutes_stay(unrevised: Ledger, revised: Ledger, schedule: Schedule) {
   require revised.is_revision_of(unrevised, schedule)

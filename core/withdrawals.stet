@@ -45,21 +45,7 @@ pub fn Ledger.withdraw_edition(
   @corrections_to(earlier)
 }
 
-fn Ledger.is_withdrawn(self, edition: Edition) -> Bool {
-  claim result == @has_withdrawn(edition)
-
-  @timelines.get(edition.channel()) is some(timeline) and timeline.withdrawn.has(edition)
-}
-
 // The claims are written in terms of these definitions.
-
-pub spec fn Ledger.withdrawn_from(self, channel: Channel) -> [Edition] {
-  if @timelines.get(channel) is some(timeline) { timeline.withdrawn } else { [] }
-}
-
-pub spec fn Ledger.has_withdrawn(self, edition: Edition) -> Bool {
-  @withdrawn_from(edition.schedule.channel).has(edition)
-}
 
 // Whether this is the other ledger, with just this edition withdrawn.
 pub spec fn Ledger.is_withdrawal_from(self, other: Ledger, withdrawn: Edition) -> Bool {
