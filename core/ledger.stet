@@ -1,7 +1,9 @@
 // Holds a run's samples and schedules. Credits are worked out from those when they're asked for, so
 // they can't go stale, and don't depend on the order in which things arrived.
 
-part audiences, channels, clashes, meaning, revisions, reissues, withdrawals, replacements
+part audiences, channels, meaning
+part affected, recrediting
+part revisions, reissues, clashes, withdrawals, replacements
 
 import ./edition as editing { Edition, Span, clash, deciding }
 import ./receiver_log { Reading, ReceiverLog, sample_seconds }

@@ -95,89 +95,6 @@ fn Ledger.accept(edit self, editions: [Edition]) {
   }
 }
 
-// Returns the homes that heard an edition's channel in a minute that its span overlaps.
-fn Ledger.spanned_by(self, editions: [Edition]) -> List<(Minute, Home)> {
-  claim every home: Home {
-    every minute: Minute {
-      result.has((minute, home)) == @is_spanned(editions, home, minute)
-    }
-  }
-
-  claim result.strictly_sorted((a, b) => a < b)
-
-  searches = @channel_minutes_in(editions)
-  var spanned = List<(Minute, Home)>()
-  for at, (minute, channel) in searches {
-    invariant every home: Home {
-      every done: Minute {
-        spanned.has((done, home)) == any search in searches[..at] {
-          search.0 == done and log_of(@logs, home, done).has_heard(search.1)
-        }
-      }
-    }
-
-    spanned += @heard_in(minute, channel)
-  }
-
-  // A home may have heard two of the channels in one minute.
-  spanned.sort()
-  spanned.dedup()
-  spanned
-}
-
-// Pairs each edition's channel with the minutes of its span in which it was heard. Many editions
-// may share a minute, so a pair is only listed once.
-fn Ledger.channel_minutes_in(self, editions: [Edition]) -> List<(Minute, Channel)> {
-  claim every minute: Minute {
-    every channel: Channel {
-      result.has((minute, channel))
-        == (@was_heard(channel, minute) and is_covered(editions, channel, minute))
-    }
-  }
-
-  var pairs = Set<(Minute, Channel)>()
-  for at, edition in editions {
-    invariant every minute: Minute {
-      every channel: Channel {
-        pairs.has((minute, channel))
-          == (@was_heard(channel, minute) and is_covered(editions[..at], channel, minute))
-      }
-    }
-
-    pairs.extend(
-      @minutes_in(edition.channel(), edition.span).map(minute => (minute, edition.channel()))
-    )
-  }
-
-  pairs.keys()
-}
-
-// Returns the minutes that the span overlaps in which the channel was heard, in any order.
-fn Ledger.minutes_in(self, channel: Channel, span: Span) -> List<Minute> {
-  require span.start < span.end
-  claim every minute: Minute {
-    result.has(minute) == (@was_heard(channel, minute) and is_during(minute, span))
-  }
-
-  heard = audiences_of(@audiences, channel)
-  first = Minute.containing(span.start)
-  last = Minute.containing(span.end - 1)
-
-  // A day's span shouldn't cost a pass over a year's ledger, and a span may be centuries long, so
-  // this goes through whichever has fewer minutes.
-  length = Int(last) - Int(first) + 1
-  if length > heard.size {
-    return heard.keys().filter(minute => first <= minute <= last)
-  }
-
-  minutes = List.filled_by(length, n => Minute(Int(first) + n))
-  prove every minute: Minute {
-    not is_during(minute, span) or minutes[Int(minute) - Int(first)] == minute
-  }
-
-  minutes.filter(minute => heard.has(minute))
-}
-
 // The claims are written in terms of these definitions.
 
 // Whether the edition was accepted before, even if it's been withdrawn since.
@@ -194,74 +111,4 @@ pub spec fn Ledger.is_reissue_of(self, other: Ledger, editions: [Edition]) -> Bo
       @has_edition(edition) == (other.has_edition(edition) or is_added)
         and @has_withdrawn(edition) == other.has_withdrawn(edition)
     }
-}
-
-// Each home and minute whose credits changed has one true correction, in order, and no other does.
-pub spec fn corrects_exactly(
-  corrections: [Correction],
-  unrevised: Ledger,
-  revised: Ledger,
-) -> Bool {
-  are_by_minute_and_home(corrections)
-    and (every correction in corrections {
-      unrevised.agrees_with(correction.before) and revised.is_corrected_by(correction)
-    })
-    and every home: Home {
-      every minute: Minute {
-        revised.credits_alike(unrevised, home, minute) or has_correction(corrections, home, minute)
-      }
-    }
-}
-
-spec fn Ledger.is_spanned(self, editions: [Edition], home: Home, minute: Minute) -> Bool {
-  any edition in editions {
-    is_during(minute, edition.span)
-      and log_of(@logs, home, minute).has_heard(edition.schedule.channel)
-  }
-}
-
-spec fn is_covered(editions: [Edition], channel: Channel, minute: Minute) -> Bool {
-  any edition in editions {
-    edition.schedule.channel == channel and is_during(minute, edition.span)
-  }
-}
-
-spec fn is_during(minute: Minute, span: Span) -> Bool {
-  Int(span.start) < minute.end() and minute.start() < Int(span.end)
-}
-
-proof fn unspanned_minutes_stay(unrevised: Ledger, revised: Ledger, editions: [Edition]) {
-  require revised.differs_only_in(unrevised, editions)
-  claim every home: Home {
-    every minute: Minute {
-      unrevised.is_spanned(editions, home, minute) or revised.credits_alike(unrevised, home, minute)
-    }
-  } by {
-    unspanned_minute_stays(unrevised, revised, editions, home, minute)
-  }
-}
-
-proof fn unspanned_minute_stays(
-  unrevised: Ledger,
-  revised: Ledger,
-  editions: [Edition],
-  home: Home,
-  minute: Minute,
-) {
-  require revised.differs_only_in(unrevised, editions)
-  claim unrevised.is_spanned(editions, home, minute)
-    or revised.credits_alike(unrevised, home, minute)
-
-  if not unrevised.is_spanned(editions, home, minute) {
-    log = log_of(revised.logs, home, minute)
-
-    prove every second in minute.start()..minute.end() {
-      crediting.watched_at(log, revised.timelines, second)
-        == crediting.watched_at(log, unrevised.timelines, second)
-    } by {
-      if log.channel_at(second) is some(channel) {
-        decider_stays(unrevised, revised, channel, second)
-      }
-    }
-  }
 }
