@@ -83,9 +83,8 @@ pub fn refresh(edit ledger: Ledger, answer: ScheduleSource.read) -> ignorable Li
   claim if answer is :found(schedule) {
     succeeds
       and ledger.is_revision_of(old ledger, schedule)
-      and ledgers.reports_every_change(result, old ledger, ledger, schedule)
-      and ledgers.reports_only_changes(result, old ledger, ledger, schedule)
-      and ledgers.are_by_minute_and_home(result)
+      and ledgers.corrects_exactly(result, old ledger, ledger)
+      and ledgers.are_all_touched(result, old ledger, schedule)
   } else {
     fails and identical(ledger, old ledger)
   }

@@ -43,13 +43,16 @@ pub spec fn Ledger.has_withdrawn(self, edition: Edition) -> Bool {
   @withdrawn_from(edition.schedule.channel).has(edition)
 }
 
+spec fn Ledger.has_samples_and_plain_slots_of(self, other: Ledger) -> Bool {
+  identical(@logs, other.logs)
+    and every channel: Channel { @plain_slots_of(channel) == other.plain_slots_of(channel) }
+}
+
 // Whether the two ledgers credit from the same things, except perhaps for these editions.
 pub spec fn Ledger.differs_only_in(self, other: Ledger, changed: [Edition]) -> Bool {
-  identical(@logs, other.logs)
-    and (every channel: Channel { @plain_slots_of(channel) == other.plain_slots_of(channel) })
-    and every edition: Edition {
-      changed.has(edition) or @has_edition(edition) == other.has_edition(edition)
-    }
+  @has_samples_and_plain_slots_of(other) and every edition: Edition {
+    changed.has(edition) or @has_edition(edition) == other.has_edition(edition)
+  }
 }
 
 // A second keeps its deciding edition unless that one goes, or a new one has it, with a higher

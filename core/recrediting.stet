@@ -84,13 +84,11 @@ pub spec fn corrects_exactly(
 }
 
 // The order is strict, so no home and minute is corrected twice.
-pub spec fn are_by_minute_and_home(corrections: [Correction]) -> Bool {
+spec fn are_by_minute_and_home(corrections: [Correction]) -> Bool {
   corrections.strictly_sorted((a, b) => is_listed_before(a.before, b.before))
 }
 
-pub spec fn is_listed_before(a: Viewing, b: Viewing) -> Bool {
-  (a.minute, a.home) < (b.minute, b.home)
-}
+spec fn is_listed_before(a: Viewing, b: Viewing) -> Bool { (a.minute, a.home) < (b.minute, b.home) }
 
 // Whether the correction is a real change, to this ledger's credits for the same home and minute.
 pub spec fn Ledger.is_corrected_by(self, correction: Correction) -> Bool {
@@ -101,7 +99,7 @@ pub spec fn Ledger.is_corrected_by(self, correction: Correction) -> Bool {
     and @agrees_with(after)
 }
 
-pub spec fn has_correction(corrections: [Correction], home: Home, minute: Minute) -> Bool {
+spec fn has_correction(corrections: [Correction], home: Home, minute: Minute) -> Bool {
   any correction in corrections {
     correction.before.home == home and correction.before.minute == minute
   }

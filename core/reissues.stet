@@ -104,11 +104,9 @@ pub spec fn Ledger.is_repeat(self, edition: Edition) -> Bool {
 
 // Whether this is the other ledger, with these editions added, except for any that it's withdrawn.
 pub spec fn Ledger.is_reissue_of(self, other: Ledger, editions: [Edition]) -> Bool {
-  identical(@logs, other.logs)
-    and (every channel: Channel { @plain_slots_of(channel) == other.plain_slots_of(channel) })
-    and every edition: Edition {
-      is_added = editions.has(edition) and not other.has_withdrawn(edition)
-      @has_edition(edition) == (other.has_edition(edition) or is_added)
-        and @has_withdrawn(edition) == other.has_withdrawn(edition)
-    }
+  @has_samples_and_plain_slots_of(other) and every edition: Edition {
+    is_added = editions.has(edition) and not other.has_withdrawn(edition)
+    @has_edition(edition) == (other.has_edition(edition) or is_added)
+      and @has_withdrawn(edition) == other.has_withdrawn(edition)
+  }
 }

@@ -27,16 +27,14 @@ pub fn Ledger.replace_edition(edit self, edition: Edition) -> ignorable List<Cor
 // Whether this is the other ledger, with the corrected edition in force, and just those that it
 // clashes with withdrawn.
 pub spec fn Ledger.is_replacement_in(self, other: Ledger, corrected: Edition) -> Bool {
-  identical(@logs, other.logs)
-    and (every channel: Channel { @plain_slots_of(channel) == other.plain_slots_of(channel) })
-    and every edition: Edition {
-      if edition == corrected {
-        @has_edition(edition) and not @has_withdrawn(edition)
-      } else if other.has_edition(edition) and clash(corrected, edition) {
-        @has_withdrawn(edition) and not @has_edition(edition)
-      } else {
-        @has_edition(edition) == other.has_edition(edition)
-          and @has_withdrawn(edition) == other.has_withdrawn(edition)
-      }
+  @has_samples_and_plain_slots_of(other) and every edition: Edition {
+    if edition == corrected {
+      @has_edition(edition) and not @has_withdrawn(edition)
+    } else if other.has_edition(edition) and clash(corrected, edition) {
+      @has_withdrawn(edition) and not @has_edition(edition)
+    } else {
+      @has_edition(edition) == other.has_edition(edition)
+        and @has_withdrawn(edition) == other.has_withdrawn(edition)
     }
+  }
 }

@@ -10,9 +10,7 @@ pub fn Ledger.apply(edit self, schedule: Schedule) -> ignorable List<Correction>
     result.is_empty() and identical(self, old self)
   }
 
-  claim reports_every_change(result, old self, self, schedule)
-  claim reports_only_changes(result, old self, self, schedule)
-  claim are_by_minute_and_home(result)
+  claim corrects_exactly(result, old self, self) and are_all_touched(result, old self, schedule)
 
   if @timelines.get(schedule.channel)?.plain == schedule { return [] }
 
@@ -26,36 +24,6 @@ pub fn Ledger.apply(edit self, schedule: Schedule) -> ignorable List<Correction>
 
 // The claims are written in terms of these definitions.
 
-// Only the minutes that overlap a changed slot are affected, and each has a correction.
-pub spec fn reports_every_change(
-  corrections: [Correction],
-  unrevised: Ledger,
-  revised: Ledger,
-  schedule: Schedule,
-) -> Bool {
-  every home: Home {
-    every minute: Minute {
-      revised.credits_alike(unrevised, home, minute)
-        or (unrevised.is_touched(schedule, home, minute)
-          and has_correction(corrections, home, minute))
-    }
-  }
-}
-
-// Each correction has the true credits of a touched minute, before and after, and those differ.
-pub spec fn reports_only_changes(
-  corrections: [Correction],
-  unrevised: Ledger,
-  revised: Ledger,
-  schedule: Schedule,
-) -> Bool {
-  every correction in corrections {
-    unrevised.agrees_with(correction.before)
-      and revised.is_corrected_by(correction)
-      and unrevised.is_touched(schedule, correction.before.home, correction.before.minute)
-  }
-}
-
 // Whether this is the other ledger, with one channel's plain schedule replaced.
 pub spec fn Ledger.is_revision_of(self, other: Ledger, schedule: Schedule) -> Bool {
   identical(@logs, other.logs) and every channel: Channel {
@@ -66,5 +34,17 @@ pub spec fn Ledger.is_revision_of(self, other: Ledger, schedule: Schedule) -> Bo
       } else {
         @timelines.get(channel) == other.timelines.get(channel)
       }
+  }
+}
+
+// Each correction is in a minute where the schedule changes a slot. With `corrects_exactly`, this
+// says that no other minute's credits change.
+pub spec fn are_all_touched(
+  corrections: [Correction],
+  unrevised: Ledger,
+  schedule: Schedule,
+) -> Bool {
+  every correction in corrections {
+    unrevised.is_touched(schedule, correction.before.home, correction.before.minute)
   }
 }

@@ -49,10 +49,8 @@ pub fn Ledger.withdraw_edition(
 
 // Whether this is the other ledger, with just this edition withdrawn.
 pub spec fn Ledger.is_withdrawal_from(self, other: Ledger, withdrawn: Edition) -> Bool {
-  identical(@logs, other.logs)
-    and (every channel: Channel { @plain_slots_of(channel) == other.plain_slots_of(channel) })
-    and every edition: Edition {
-      @has_edition(edition) == (other.has_edition(edition) and edition != withdrawn)
-        and @has_withdrawn(edition) == (other.has_withdrawn(edition) or edition == withdrawn)
-    }
+  @has_samples_and_plain_slots_of(other) and every edition: Edition {
+    @has_edition(edition) == (other.has_edition(edition) and edition != withdrawn)
+      and @has_withdrawn(edition) == (other.has_withdrawn(edition) or edition == withdrawn)
+  }
 }
