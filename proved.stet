@@ -170,10 +170,14 @@ pub fn withdraw(
   spec unrevised = ledger
   _ = ledger.withdraw_edition(channel, number, at) catch _ { return }
   proof if unrevised.editions_of(channel)
-          .first_where(edition => edition.number == number and edition.spans(Int(at)))
-        is some(named)
-      and decider != named {
-    ledgers.decider_stays(unrevised, ledger, airing.channel, second)
+        .first_where(edition => edition.number == number and edition.spans(Int(at)))
+      is some(named) {
+    // Any other decider remains, so it still decides.
+    prove ledger.is_withdrawal_from(unrevised, named)
+    prove decider != named or airing.channel == channel
+    if decider != named {
+      ledgers.decider_stays(unrevised, ledger, airing.channel, second)
+    }
   }
 }
 
@@ -187,7 +191,12 @@ pub fn mend(edit ledger: Ledger, wrong: Edition, corrected: Edition) {
 
   claim succeeds and ledger.has_edition(corrected) and not ledger.has_edition(wrong)
 
+  spec unrevised = ledger
   ledger.withdraw_edition(wrong.schedule.channel, wrong.number, wrong.span.start)
+
+  // The search is long without these.
+  prove ledger.is_withdrawal_from(unrevised, wrong)
+  prove ledger.has_withdrawn(wrong) and not ledger.has_clash(corrected, [wrong, corrected])
   ledger.apply_editions([wrong, corrected])
 }
 

@@ -146,70 +146,44 @@ spec fn is_during(minute: Minute, span: Span) -> Bool {
   Int(span.start) < minute.end() and minute.start() < Int(span.end)
 }
 
-// In a minute that a revision doesn't touch, each second goes to the same program as before.
-proof fn untouched_minutes_stay(unrevised: Ledger, revised: Ledger, schedule: Schedule) {
-  require revised.is_revision_of(unrevised, schedule)
+// Whether each channel that the home heard in this minute has the same plain slots and editions
+// there in both ledgers.
+spec fn Ledger.is_unaffected(self, other: Ledger, home: Home, minute: Minute) -> Bool {
+  every channel: Channel {
+    if log_of(other.logs, home, minute).has_heard(channel) { @airs_alike(other, channel, minute) }
+  }
+}
+
+spec fn Ledger.airs_alike(self, other: Ledger, channel: Channel, minute: Minute) -> Bool {
+  (before, after) = (other.plain_slots_of(channel), @plain_slots_of(channel))
+  not has_changed_slot(before, after, minute.start(), minute.end()) and every edition: Edition {
+    if edition.schedule.channel == channel and is_during(minute, edition.span) {
+      @has_edition(edition) == other.has_edition(edition)
+    }
+  }
+}
+
+// This serves for any change to the schedules, whether to a plain one or to editions.
+proof fn unaffected_minutes_stay(unrevised: Ledger, revised: Ledger) {
+  require identical(revised.logs, unrevised.logs)
   claim every home: Home {
     every minute: Minute {
-      unrevised.is_touched(schedule, home, minute) or revised.credits_alike(unrevised, home, minute)
+      if revised.is_unaffected(unrevised, home, minute) {
+        revised.credits_alike(unrevised, home, minute)
+      }
     }
   } by {
-    untouched_minute_stays(unrevised, revised, schedule, home, minute)
-  }
-}
+    if revised.is_unaffected(unrevised, home, minute) {
+      log = log_of(revised.logs, home, minute)
 
-proof fn untouched_minute_stays(
-  unrevised: Ledger,
-  revised: Ledger,
-  schedule: Schedule,
-  home: Home,
-  minute: Minute,
-) {
-  require revised.is_revision_of(unrevised, schedule)
-  claim unrevised.is_touched(schedule, home, minute)
-    or revised.credits_alike(unrevised, home, minute)
-
-  if not unrevised.is_touched(schedule, home, minute) {
-    log = log_of(revised.logs, home, minute)
-
-    prove every second in minute.start()..minute.end() {
-      crediting.watched_at(log, revised.timelines, second)
-        == crediting.watched_at(log, unrevised.timelines, second)
-    }
-  }
-}
-
-proof fn unspanned_minutes_stay(unrevised: Ledger, revised: Ledger, editions: [Edition]) {
-  require revised.differs_only_in(unrevised, editions)
-  claim every home: Home {
-    every minute: Minute {
-      unrevised.is_spanned(editions, home, minute) or revised.credits_alike(unrevised, home, minute)
-    }
-  } by {
-    unspanned_minute_stays(unrevised, revised, editions, home, minute)
-  }
-}
-
-proof fn unspanned_minute_stays(
-  unrevised: Ledger,
-  revised: Ledger,
-  editions: [Edition],
-  home: Home,
-  minute: Minute,
-) {
-  require revised.differs_only_in(unrevised, editions)
-  claim unrevised.is_spanned(editions, home, minute)
-    or revised.credits_alike(unrevised, home, minute)
-
-  if not unrevised.is_spanned(editions, home, minute) {
-    log = log_of(revised.logs, home, minute)
-
-    prove every second in minute.start()..minute.end() {
-      crediting.watched_at(log, revised.timelines, second)
-        == crediting.watched_at(log, unrevised.timelines, second)
-    } by {
-      if log.channel_at(second) is some(channel) {
-        decider_stays(unrevised, revised, channel, second)
+      // Each second goes to the same program as before.
+      prove every second in minute.start()..minute.end() {
+        crediting.watched_at(log, revised.timelines, second)
+          == crediting.watched_at(log, unrevised.timelines, second)
+      } by {
+        if log.channel_at(second) is some(channel) {
+          decider_stays(unrevised, revised, channel, second)
+        }
       }
     }
   }

@@ -8,6 +8,58 @@ pub data Correction { before: Viewing, after: Viewing }
 // One home's minute, as it was credited before a change, with a copy of its log.
 data Snapshot { viewing: Viewing, log: ReceiverLog }
 
+// Withdraws the editions that are going, accepts those that are coming, and returns the corrections
+// from before the whole step to after it. Applying, withdrawing and replacing all end here.
+fn Ledger.exchange(edit self, going: [Edition], take coming: List<Edition>) -> List<Correction> {
+  proved require going.all_distinct(edition => edition)
+  proved require every edition in going { @has_edition(edition) }
+  proved require every edition in coming {
+    (every other in coming { not clash(edition, other) })
+      and every other in @editions_of(edition.schedule.channel) {
+        going.has(other) or not clash(edition, other)
+      }
+  }
+
+  claim @is_exchange_in(old self, going, old coming) and corrects_exactly(result, old self, self)
+
+  spec unrevised = self
+  changed = going + coming
+  earlier = @snapshots_of(@spanned_by(changed))
+  @withdraw_all(going)
+  @accept_all(coming)
+  prove @differs_only_in(unrevised, changed)
+  proof unaffected_minutes_stay(unrevised, self)
+  @corrections_to(earlier)
+}
+
+fn Ledger.withdraw_all(edit self, editions: [Edition]) {
+  proved require editions.all_distinct(edition => edition)
+  proved require every edition in editions { @has_edition(edition) }
+  claim @is_exchange_in(old self, editions, [])
+
+  for position, edition in editions {
+    invariant @is_exchange_in(old self, editions[..position], [])
+
+    @timelines[edition.channel()].withdraw(edition)
+  }
+}
+
+fn Ledger.accept_all(edit self, take editions: List<Edition>) {
+  proved require every edition in editions {
+    (every other in editions { not clash(edition, other) })
+      and every other in @editions_of(edition.schedule.channel) { not clash(edition, other) }
+  }
+
+  claim @is_exchange_in(old self, [], old editions)
+
+  for position, edition in take editions {
+    invariant @is_exchange_in(old self, [], (old editions)[..position])
+
+    edit timeline = @timelines.get_or_insert(edition.channel(), Timeline(edition.channel()))
+    timeline.add(edition)
+  }
+}
+
 // Credits these minutes as they stand. One channel's logs may be scattered among the others', and
 // crediting them where they lie would wait on memory for each in turn, both now and after the
 // change. So they're first copied in one short loop, where those waits overlap.
@@ -65,6 +117,16 @@ fn Ledger.corrections_to(self, take earlier: List<Snapshot>) -> List<Correction>
 }
 
 // The claims are written in terms of these definitions.
+
+// Whether this is the other ledger, with the first editions withdrawn and the second in force.
+spec fn Ledger.is_exchange_in(self, other: Ledger, gone: [Edition], come: [Edition]) -> Bool {
+  @has_samples_and_plain_slots_of(other) and every edition: Edition {
+    @has_edition(edition)
+        == (come.has(edition) or other.has_edition(edition) and not gone.has(edition))
+      and @has_withdrawn(edition)
+        == (not come.has(edition) and (other.has_withdrawn(edition) or gone.has(edition)))
+  }
+}
 
 // Each home and minute whose credits changed has one true correction, in order, and no other does.
 pub spec fn corrects_exactly(

@@ -1,4 +1,4 @@
-// Applies editions to the ledger, and re-credits the minutes in their spans.
+// Applies editions to the ledger, leaving out repeats and refusing clashes.
 
 part of ledger
 
@@ -53,17 +53,8 @@ pub fn Ledger.apply_editions(edit self, editions: [Edition]) -> ignorable List<C
 
   // A source that's polled mostly answers with repeats, whose minutes needn't be credited again.
   fresh = @without_repeats(editions, groups)
-  spec unrevised = self
-  spanned = @spanned_by(fresh)
-  earlier = @snapshots_of(spanned)
-  prove if fresh.is_empty() { spanned.is_empty() } by {
-    // With nothing new there's nothing to correct, and the prover needs a first item to see that.
-    if spanned.first() is some((minute, home)) { prove @is_spanned(fresh, home, minute) }
-  }
-
-  @accept(fresh)
-  proof unspanned_minutes_stay(unrevised, self, fresh)
-  @corrections_to(earlier)
+  if fresh.is_empty() { return [] }
+  @exchange(going: [], coming: fresh)
 }
 
 fn Ledger.without_repeats(self, editions: [Edition], groups: [List<Size>]) -> List<Edition> {
@@ -77,22 +68,6 @@ fn Ledger.without_repeats(self, editions: [Edition], groups: [List<Size>]) -> Li
 
 fn Ledger.is_new(self, edition: Edition) -> Bool {
   not @accepted_for(edition.channel()).has(edition) and not @is_withdrawn(edition)
-}
-
-fn Ledger.accept(edit self, editions: [Edition]) {
-  proved require every edition in editions {
-    not @has_withdrawn(edition) and not @has_clash(edition, editions)
-  }
-
-  claim @is_reissue_of(old self, editions)
-  claim if editions.is_empty() { identical(self, old self) }
-
-  for at, edition in editions {
-    invariant @is_reissue_of(old self, editions[..at])
-    invariant at > 0 or identical(self, old self)
-
-    @timelines.get_or_insert(edition.channel(), Timeline(edition.channel())).add(edition)
-  }
 }
 
 // The claims are written in terms of these definitions.

@@ -1,4 +1,4 @@
-// Puts an edition in the place of those that it clashes with, and re-credits all of their spans.
+// Puts an edition in the place of those that it clashes with.
 
 part of ledger
 
@@ -12,14 +12,7 @@ pub fn Ledger.replace_edition(edit self, edition: Edition) -> ignorable List<Cor
   accepted = @accepted_for(edition.channel())
   if accepted.has(edition) { return [] }
 
-  spec unrevised = self
-  changed = accepted.filter(other => edition.clashes_with(other)) + [edition]
-  spanned = @spanned_by(changed)
-  earlier = @snapshots_of(spanned)
-  @timelines.get_or_insert(edition.channel(), Timeline(edition.channel())).replace_clashing(edition)
-  prove @is_replacement_in(unrevised, edition)
-  proof unspanned_minutes_stay(unrevised, self, changed)
-  @corrections_to(earlier)
+  @exchange(going: accepted.filter(other => edition.clashes_with(other)), coming: [edition])
 }
 
 // The claims are written in terms of these definitions.

@@ -18,7 +18,7 @@ pub fn Ledger.apply(edit self, schedule: Schedule) -> ignorable List<Correction>
   touched = @touched_by(schedule)
   earlier = @snapshots_of(touched)
   @timelines.get_or_insert(schedule.channel, Timeline(schedule.channel)).replace_plain(schedule)
-  proof untouched_minutes_stay(unrevised, self, schedule)
+  proof unaffected_minutes_stay(unrevised, self)
   @corrections_to(earlier)
 }
 

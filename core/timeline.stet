@@ -42,19 +42,20 @@ pub fn Timeline.replace_plain(edit self, take schedule: Schedule) {
   @plain = schedule
 }
 
-// The edition takes over each part of its span that no higher one decides. A repeat changes
-// nothing.
+// The edition takes over each part of its span that no higher one decides, even if it was withdrawn
+// before. If it already remains, nothing changes.
 pub fn Timeline.add(edit self, take edition: Edition) {
   proved require edition.schedule.channel == @plain.channel
   proved require every other in @editions { not clash(edition, other) }
-  proved require not @withdrawn.has(edition)
-  claim @plain == old @plain and @withdrawn == old @withdrawn
+  claim @plain == old @plain
   claim every other: Edition {
     @editions.has(other) == (other == old edition or (old @editions).has(other))
+      and @withdrawn.has(other) == (other != old edition and (old @withdrawn).has(other))
   }
 
   if @editions.has(edition) { return }
 
+  @withdrawn.retain(other => other != edition)
   cut_at(edit @handovers, edition.span.start)
   cut_at(edit @handovers, edition.span.end)
   prove has_edges(@handovers, edition.span)
@@ -98,32 +99,6 @@ pub fn Timeline.withdraw(edit self, edition: Edition) {
   position = @editions.find(edition) else panic("the caller found this edition here")
   @withdrawn.push(@editions.remove(position))
   hand_back(edit @handovers, position, @editions)
-}
-
-// Withdraws the editions that this one clashes with, and adds it, even if it was withdrawn before.
-pub fn Timeline.replace_clashing(edit self, edition: Edition) {
-  proved require edition.schedule.channel == @plain.channel
-  claim @plain == old @plain
-  claim every other: Edition {
-    remained = (old @editions).has(other)
-    @editions.has(other) == (other == edition or remained and not clash(edition, other))
-      and @withdrawn.has(other)
-        == (other != edition
-          and ((old @withdrawn).has(other) or remained and clash(edition, other)))
-  }
-
-  clashing = @editions.filter(other => edition.clashes_with(other))
-  for at, wrong in clashing {
-    invariant every other: Edition {
-      @editions.has(other) == ((old @editions).has(other) and not clashing[..at].has(other))
-        and @withdrawn.has(other) == ((old @withdrawn).has(other) or clashing[..at].has(other))
-    }
-
-    @withdraw(wrong)
-  }
-
-  @withdrawn.retain(other => other != edition)
-  @add(edition)
 }
 
 // Mends the handovers, now that the edition at this position has been taken from among the others.

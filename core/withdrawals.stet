@@ -1,4 +1,4 @@
-// Withdraws an edition from the ledger, and re-credits the minutes in its span.
+// Withdraws an edition from the ledger.
 
 part of ledger
 
@@ -36,13 +36,7 @@ pub fn Ledger.withdraw_edition(
       .first_where(edition => edition.number == number and edition.span.covers(Int(at)))
     else fail NoSuchEdition { channel, number, at }
 
-  spec unrevised = self
-  spec withdrawn = edition
-  spanned = @spanned_by([edition])
-  earlier = @snapshots_of(spanned)
-  @timelines[channel].withdraw(edition)
-  proof unspanned_minutes_stay(unrevised, self, [withdrawn])
-  @corrections_to(earlier)
+  @exchange(going: [edition], coming: [])
 }
 
 // The claims are written in terms of these definitions.
