@@ -110,49 +110,12 @@ pub fn Ledger.record(edit self, sample: Sample) -> ignorable List<Minute> fails 
   }
 
   if Int(sample.at) + sample_seconds <= minute.end() { return [minute] }
+
+  // The next minute's log only has a sample from this second if this minute's did, and that didn't.
+  // So the second call finds no conflict or repeat to report.
+  prove log_of(@logs, sample.home, minute + 1).logged_at(sample.at) is none
   _ = add_to_log(edit @logs, edit @audiences, minute + 1, sample)
   [minute, minute + 1]
-}
-
-// If the log already has a sample at that second, this returns its channel and changes nothing.
-// Checking and adding share one lookup of the log, which pays for keeping the index.
-fn add_to_log(
-  edit logs: Map<Minute, Map<Home, ReceiverLog>>,
-  edit audiences: Audiences,
-  minute: Minute,
-  sample: Sample,
-) -> Channel? {
-  proved require is_index_of(audiences, logs)
-  proved require has_no_empty_logs(logs)
-  claim is_index_of(audiences, logs) and has_no_empty_logs(logs)
-  claim result == log_of(old logs, sample.home, minute).logged_at(sample.at)
-  claim result is none or identical(logs, old logs) and identical(audiences, old audiences)
-  claim every home: Home {
-    every other: Minute {
-      (home == sample.home and other == minute)
-        or identical(log_of(logs, home, other), log_of(old logs, home, other))
-    }
-  }
-
-  claim if result is none {
-    every reading: Reading {
-      is_logged(logs, sample.home, minute, reading)
-        == (reading == Reading { at: sample.at, channel: sample.channel }
-          or is_logged(old logs, sample.home, minute, reading))
-    }
-  }
-
-  edit homes = logs.get_or_insert(minute, Map())
-  position = homes.position_or_insert(sample.home, ReceiverLog.new())
-  edit log = homes.value_at(position)
-  if log.logged_at(sample.at) is some(already_logged) { return already_logged }
-
-  if not log.has_heard(sample.channel) {
-    audiences.get_or_insert(sample.channel, Map()).get_or_insert(minute, []).push(position)
-  }
-
-  log.add(Reading { at: sample.at, channel: sample.channel })
-  none
 }
 
 // Returns one home's credits for one minute, which are empty if it wasn't viewing.
