@@ -183,7 +183,7 @@ pub fn withdraw(
 
 // Once a wrong edition is withdrawn, a new one that clashed with nothing else is accepted, even
 // from a source that still has both. The wrong one doesn't come back.
-pub fn mend(edit ledger: Ledger, wrong: Edition, corrected: Edition) {
+pub fn withdraw_then_apply(edit ledger: Ledger, wrong: Edition, corrected: Edition) {
   proved require ledger.has_edition(wrong) and not ledger.is_repeat(corrected)
   proved require every other in ledger.editions_of(corrected.schedule.channel) {
     other == wrong or not editing.clash(corrected, other)

@@ -45,10 +45,10 @@ fn Ledger.spanned_by(self, editions: [Edition]) -> List<(Minute, Home)> {
 
   searches = @channel_minutes_in(editions)
   var spanned = List<(Minute, Home)>()
-  for at, (minute, channel) in searches {
+  for position, (minute, channel) in searches {
     invariant every home: Home {
       every done: Minute {
-        spanned.has((done, home)) == any search in searches[..at] {
+        spanned.has((done, home)) == any search in searches[..position] {
           search.0 == done and log_of(@logs, home, done).has_heard(search.1)
         }
       }
@@ -74,11 +74,11 @@ fn Ledger.channel_minutes_in(self, editions: [Edition]) -> List<(Minute, Channel
   }
 
   var pairs = Set<(Minute, Channel)>()
-  for at, edition in editions {
+  for position, edition in editions {
     invariant every minute: Minute {
       every channel: Channel {
         pairs.has((minute, channel))
-          == (@was_heard(channel, minute) and is_covered(editions[..at], channel, minute))
+          == (@was_heard(channel, minute) and is_covered(editions[..position], channel, minute))
       }
     }
 

@@ -1,5 +1,5 @@
-// Reads what the ledger holds for a channel: its plain schedule, the editions that remain, and
-// those that were withdrawn.
+// Reads what the ledger holds for a channel, which is its plain schedule and its editions. One that
+// was accepted either remains or has been withdrawn.
 
 part of ledger
 
@@ -11,14 +11,18 @@ pub fn Ledger.stretches(self, channel: Channel, span: Span) -> List<Stretch> {
   timeline.stretches(span)
 }
 
-fn Ledger.accepted_for(self, channel: Channel) -> [Edition] {
+// The code reads editions by these two lookups, and the claims by the definitions below.
+
+fn Ledger.look_up_remaining(self, channel: Channel) -> [Edition] {
+  claim result == @editions_of(channel)
+
   if @timelines.get(channel) is some(timeline) { timeline.editions } else { [] }
 }
 
-fn Ledger.is_withdrawn(self, edition: Edition) -> Bool {
-  claim result == @has_withdrawn(edition)
+fn Ledger.look_up_withdrawn(self, channel: Channel) -> [Edition] {
+  claim result == @withdrawn_from(channel)
 
-  @timelines.get(edition.channel()) is some(timeline) and timeline.withdrawn.has(edition)
+  if @timelines.get(channel) is some(timeline) { timeline.withdrawn } else { [] }
 }
 
 // The claims are written in terms of these definitions.
@@ -27,6 +31,7 @@ pub spec fn Ledger.plain_slots_of(self, channel: Channel) -> [Slot] {
   if @timelines.get(channel) is some(timeline) { timeline.plain.slots } else { [] }
 }
 
+// The editions that remain.
 pub spec fn Ledger.editions_of(self, channel: Channel) -> [Edition] {
   if @timelines.get(channel) is some(timeline) { timeline.editions } else { [] }
 }

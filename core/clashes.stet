@@ -15,28 +15,30 @@ Clash is Shown {
 fn positions_by_channel(editions: [Edition]) -> List<List<Size>> {
   claim are_groups_of(result, editions)
 
-  List.filled_by(editions.size, at => Size(at)).group_by(at => editions[at].channel()).values()
+  positions = List.filled_by(editions.size, n => Size(n))
+  positions.group_by(position => editions[position].channel()).values()
 }
 
 // Returns the position of the first edition that clashes.
 fn Ledger.first_clash(self, editions: [Edition], groups: [List<Size>]) -> Size? {
   proved require are_groups_of(groups, editions)
   claim match result {
-    some(at) => at < editions.size and @has_clash(editions[at], editions)
+    some(position) => position < editions.size and @has_clash(editions[position], editions)
     none => every edition in editions { not @has_clash(edition, editions) }
   }
 
   var first: Size? = none
   for n, group in groups {
     invariant match first {
-      some(at) => at < editions.size and @has_clash(editions[at], editions)
+      some(position) => position < editions.size and @has_clash(editions[position], editions)
       none => every done in groups[..n] {
-        every at in done { not @has_clash(editions[at], editions) }
+        every position in done { not @has_clash(editions[position], editions) }
       }
     }
 
-    at = group.first_where(at => @would_clash(editions[at], editions, group)) else continue
-    first = min(at, first else at)
+    position =
+      group.first_where(position => @would_clash(editions[position], editions, group)) else continue
+    first = min(position, first else position)
   }
 
   first
@@ -47,14 +49,19 @@ fn Ledger.would_clash(self, edition: Edition, editions: [Edition], group: [Size]
   proved require is_group_of(group, editions, edition.schedule.channel)
   claim result == @has_clash(edition, editions)
 
-  if @is_withdrawn(edition) { return false }
-  group.any(at => edition.clashes_with(editions[at]) and not @is_withdrawn(editions[at]))
-    or @accepted_for(edition.channel()).any(other => edition.clashes_with(other))
+  withdrawn = @look_up_withdrawn(edition.channel())
+  if withdrawn.has(edition) { return false }
+
+  clashes_in_list = group.any(position => {
+    edition.clashes_with(editions[position]) and not withdrawn.has(editions[position])
+  })
+
+  clashes_in_list or @look_up_remaining(edition.channel()).any(other => edition.clashes_with(other))
 }
 
 // The claims are written in terms of these definitions.
 
-// Whether the edition clashes with an accepted one, or with one of the others. Withdrawn ones don't
+// Whether the edition clashes with a remaining one, or with one of the others. Withdrawn ones don't
 // count, on either side.
 pub spec fn Ledger.has_clash(self, edition: Edition, others: [Edition]) -> Bool {
   if @has_withdrawn(edition) { return false }
@@ -65,17 +72,19 @@ pub spec fn Ledger.has_clash(self, edition: Edition, others: [Edition]) -> Bool 
 
 // Each edition's position is in a group, along with all the others of its channel.
 spec fn are_groups_of(groups: [List<Size>], editions: [Edition]) -> Bool {
-  (every at, _ in editions {
-    any group in groups { group.has(at) }
+  (every position, _ in editions {
+    any group in groups { group.has(position) }
   })
     and every group in groups {
-      every at in group {
-        at < editions.size and is_group_of(group, editions, editions[at].schedule.channel)
+      every position in group {
+        position < editions.size
+          and is_group_of(group, editions, editions[position].schedule.channel)
       }
     }
 }
 
 spec fn is_group_of(group: [Size], editions: [Edition], channel: Channel) -> Bool {
-  (every at in group { at < editions.size })
-    and every at, edition in editions { edition.schedule.channel != channel or group.has(at) }
+  (every position in group { position < editions.size }) and every position, edition in editions {
+    edition.schedule.channel != channel or group.has(position)
+  }
 }

@@ -27,6 +27,8 @@ fn Ledger.exchange(edit self, going: [Edition], take coming: List<Edition>) -> L
   earlier = @snapshots_of(@spanned_by(changed))
   @withdraw_all(going)
   @accept_all(coming)
+
+  // Only these editions changed, so no minute outside their spans needs a correction.
   prove @differs_only_in(unrevised, changed)
   proof unaffected_minutes_stay(unrevised, self)
   @corrections_to(earlier)
@@ -73,8 +75,8 @@ fn Ledger.snapshots_of(self, minutes: [(Minute, Home)]) -> List<Snapshot> {
 
   logs = minutes.map(((minute, home)) => copy log_of(@logs, home, minute))
   var snapshots = List<Snapshot>()
-  for at, log in take logs {
-    (minute, home) = minutes[at]
+  for position, log in take logs {
+    (minute, home) = minutes[position]
     snapshots.push(Snapshot { viewing: credit(home, minute, log, @timelines), log })
   }
 
@@ -97,15 +99,17 @@ fn Ledger.corrections_to(self, take earlier: List<Snapshot>) -> List<Correction>
   }
 
   var corrections = List<Correction>()
-  for at, snapshot in take earlier {
-    invariant every done in (old earlier)[..at] {
+  for position, snapshot in take earlier {
+    invariant every done in (old earlier)[..position] {
       @has_credits_of(done.viewing)
         or has_correction(corrections, done.viewing.home, done.viewing.minute)
     }
 
     invariant are_by_minute_and_home(corrections)
     invariant every correction in corrections {
-      every later in (old earlier)[at..] { is_listed_before(correction.before, later.viewing) }
+      every later in (old earlier)[position..] {
+        is_listed_before(correction.before, later.viewing)
+      }
     }
 
     Snapshot { viewing: before, log } = take snapshot

@@ -23,7 +23,7 @@ pub fn Ledger.apply_edition(edit self, edition: Edition) -> ignorable List<Corre
 }
 
 // Applies the editions as one step, so a home and minute has one correction at most. If any of them
-// clashes, with an accepted one or with another of these, none is applied. One that's been
+// clashes, with a remaining one or with another of these, none is applied. One that's been
 // withdrawn is a repeat, so a source that still has it can't bring it back, or clash through it.
 pub fn Ledger.apply_editions(edit self, editions: [Edition]) -> ignorable List<Correction>
     fails Clash {
@@ -47,8 +47,8 @@ pub fn Ledger.apply_editions(edit self, editions: [Edition]) -> ignorable List<C
   // Each channel is dealt with in turn, whatever the list's order. Its editions are only compared
   // with each other, and its timeline stays in the cache.
   groups = positions_by_channel(editions)
-  if @first_clash(editions, groups) is some(at) {
-    fail Clash { channel: editions[at].channel(), number: editions[at].number }
+  if @first_clash(editions, groups) is some(position) {
+    fail Clash { channel: editions[position].channel(), number: editions[position].number }
   }
 
   // A source that's polled mostly answers with repeats, whose minutes needn't be credited again.
@@ -63,11 +63,14 @@ fn Ledger.without_repeats(self, editions: [Edition], groups: [List<Size>]) -> Li
     result.has(edition) == (editions.has(edition) and not @is_repeat(edition))
   }
 
-  groups.flatten().filter(at => @is_new(editions[at])).map(at => editions[at])
+  groups.flatten()
+    .filter(position => @is_new(editions[position]))
+    .map(position => editions[position])
 }
 
 fn Ledger.is_new(self, edition: Edition) -> Bool {
-  not @accepted_for(edition.channel()).has(edition) and not @is_withdrawn(edition)
+  not @look_up_remaining(edition.channel()).has(edition)
+    and not @look_up_withdrawn(edition.channel()).has(edition)
 }
 
 // The claims are written in terms of these definitions.

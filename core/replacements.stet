@@ -9,10 +9,10 @@ pub fn Ledger.replace_edition(edit self, edition: Edition) -> ignorable List<Cor
   claim @is_replacement_in(old self, edition) and corrects_exactly(result, old self, self)
   claim if (old self).has_edition(edition) { result.is_empty() and identical(self, old self) }
 
-  accepted = @accepted_for(edition.channel())
-  if accepted.has(edition) { return [] }
+  remaining = @look_up_remaining(edition.channel())
+  if remaining.has(edition) { return [] }
 
-  @exchange(going: accepted.filter(other => edition.clashes_with(other)), coming: [edition])
+  @exchange(going: remaining.filter(other => edition.clashes_with(other)), coming: [edition])
 }
 
 // The claims are written in terms of these definitions.

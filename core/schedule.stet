@@ -44,11 +44,13 @@ pub fn Schedule.new(channel: Channel, slots: [Slot]) -> Schedule fails BadSchedu
   }
 
   sorted = slots.sorted_by(slot => slot.start)
-  for at, slot in sorted {
-    invariant are_in_order(sorted[..at])
+  for position, slot in sorted {
+    invariant are_in_order(sorted[..position])
 
     if slot.end <= slot.start { fail :no_length(slot) }
-    if at > 0 and slot.start < sorted[at - 1].end { fail :overlap(sorted[at - 1], slot) }
+    if position > 0 and slot.start < sorted[position - 1].end {
+      fail :overlap(sorted[position - 1], slot)
+    }
   }
 
   Schedule { channel, slots: sorted }

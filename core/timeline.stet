@@ -21,7 +21,9 @@ pub type Timeline {
   claim every edition in @editions { not @withdrawn.has(edition) }
   claim are_in_order(@handovers)
   claim every edition in @editions { has_edges(@handovers, edition.span) }
-  claim every handover in @handovers { handover.decider is not some(at) or at < @editions.size }
+  claim every handover in @handovers {
+    handover.decider is not some(position) or position < @editions.size
+  }
   claim every second: Int {
     is_decider(decider_at(@handovers, second), @editions, second)
   }
@@ -69,20 +71,20 @@ pub fn Timeline.add(edit self, take edition: Edition) {
 fn hand_over(edit handovers: List<Handover>, edition: Edition, others: [Edition]) {
   proved require are_in_order(handovers)
   proved require every handover in handovers {
-    handover.decider is not some(at) or at < others.size
+    handover.decider is not some(position) or position < others.size
   }
 
   claim handovers.size == (old handovers).size
   claim every span: Span { has_edges(handovers, span) == has_edges(old handovers, span) }
   claim every i, before in old handovers {
     wins = edition.spans(Int(before.at))
-      and (before.decider is not some(at) or others[at].number < edition.number)
+      and (before.decider is not some(position) or others[position].number < edition.number)
     handovers[i]
       == Handover { at: before.at, decider: if wins { some(others.size) } else { before.decider } }
   }
 
   for edit handover in handovers {
-    is_higher = handover.decider is not some(at) or others[at].number < edition.number
+    is_higher = handover.decider is not some(position) or others[position].number < edition.number
     if edition.span.covers(Int(handover.at)) and is_higher { handover.decider = others.size }
   }
 }
@@ -101,23 +103,25 @@ pub fn Timeline.withdraw(edit self, edition: Edition) {
   hand_back(edit @handovers, position, @editions)
 }
 
-// Mends the handovers, now that the edition at this position has been taken from among the others.
-fn hand_back(edit handovers: List<Handover>, position: Size, others: [Edition]) {
+// Updates the handovers, now that the edition at the position `removed` has been taken from among
+// the others.
+fn hand_back(edit handovers: List<Handover>, removed: Size, others: [Edition]) {
   claim handovers.size == (old handovers).size
   claim every i, before in old handovers {
     handovers[i].at == before.at and match before.decider {
-      some(at) if at == position => is_decider(handovers[i].decider, others, Int(before.at))
-      some(at) if at > position => handovers[i].decider == at - 1
+      some(position) if position == removed =>
+        is_decider(handovers[i].decider, others, Int(before.at))
+      some(position) if position > removed => handovers[i].decider == position - 1
       else => handovers[i].decider == before.decider
     }
   }
 
   for edit handover in handovers {
-    at = handover.decider else continue
-    if at == position {
+    position = handover.decider else continue
+    if position == removed {
       handover.decider = find_decider(others, Int(handover.at))
-    } else if at > position {
-      handover.decider = at - 1
+    } else if position > removed {
+      handover.decider = position - 1
     }
   }
 }
@@ -127,9 +131,9 @@ fn find_decider(editions: [Edition], second: Int) -> Size? {
   claim is_decider(result, editions, second)
 
   var decider: Size? = none
-  for at, edition in editions {
+  for position, edition in editions {
     is_higher = decider is not some(best) or editions[best].number < edition.number
-    if edition.span.covers(second) and is_higher { decider = at }
+    if edition.span.covers(second) and is_higher { decider = position }
   }
 
   decider
@@ -156,9 +160,9 @@ fn cut_at(edit handovers: List<Handover>, at: Second) {
 fn Timeline.decider_from(self, start: Int, end: Int) -> (Size?, Int) {
   require start < end
   claim start < result.1 <= end
-  claim result.0 is not some(at) or at < @editions.size
+  claim result.0 is not some(position) or position < @editions.size
   claim every second in start..result.1 {
-    deciding(@editions, second) == result.0.map(at => @editions[at])
+    deciding(@editions, second) == result.0.map(position => @editions[position])
   }
 
   next = @handovers.partition_point(handover => Int(handover.at) <= start)
@@ -174,8 +178,8 @@ pub fn Timeline.on_air(self, start: Int, end: Int) -> (Program?, Int) {
   claim every second in start..result.1 { @program_at(second) == result.0 }
 
   (decider, until) = @decider_from(start, end)
-  at = decider else return @plain.on_air(start, until)
-  @editions[at].schedule.on_air(start, until)
+  position = decider else return @plain.on_air(start, until)
+  @editions[position].schedule.on_air(start, until)
 }
 
 // Covers the span with stretches, in order of time. Neighbors with the same number are joined.
@@ -189,7 +193,7 @@ pub fn Timeline.stretches(self, span: Span) -> List<Stretch> {
     invariant are_stretches_of(stretches, Span { start: span.start, end: start }, @editions)
 
     (decider, until) = @decider_from(Int(start), Int(span.end))
-    number = decider.map(at => @editions[at].number)
+    number = decider.map(position => @editions[position].number)
     end = Second(until)
     if edit stretches.last() is some(last) and last.number == number {
       last.end = end
@@ -246,7 +250,7 @@ spec fn decider_at(handovers: [Handover], second: Int) -> Size? {
 
 spec fn is_decider(decider: Size?, editions: [Edition], second: Int) -> Bool {
   match decider {
-    some(at) => at < editions.size and is_highest(editions[at], editions, second)
+    some(position) => position < editions.size and is_highest(editions[position], editions, second)
     none => every edition in editions { not edition.spans(second) }
   }
 }

@@ -55,7 +55,7 @@ pub fn credit(
     }
 
     (watched, until) = watched_from(second, minute.end(), log, timelines)
-    proof add_stretch(watched, log, timelines, minute.start(), second, until)
+    proof add_seconds(watched, log, timelines, minute.start(), second, until)
     if watched is some(airing) {
       credits.get_or_insert(airing, 0) += until - second
       viewed += until - second
@@ -85,7 +85,7 @@ fn watched_from(
   (Airing { channel, program }, until)
 }
 
-// The claims define the credits one second at a time, where the code takes a stretch at once.
+// The claims define the credits one second at a time, where the code takes several at once.
 
 pub spec fn watched_at(
   log: ReceiverLog,
@@ -110,8 +110,8 @@ pub spec fn seconds_watching(
   range_list(start, end).count(second => watched_at(log, timelines, second) == airing)
 }
 
-// Crediting a stretch at once is the same as crediting each of its seconds.
-proof fn add_stretch(
+// Crediting the seconds from `from` up to `to` at once is the same as crediting each in turn.
+proof fn add_seconds(
   watched: Airing?,
   log: ReceiverLog,
   timelines: Map<Channel, Timeline>,
@@ -130,5 +130,5 @@ proof fn add_stretch(
         + if watched == airing { to - from } else { 0 }
   }
 
-  if from < to { add_stretch(watched, log, timelines, start, from, to - 1) }
+  if from < to { add_seconds(watched, log, timelines, start, from, to - 1) }
 }

@@ -32,7 +32,7 @@ pub fn Ledger.withdraw_edition(
     if named.number == number and named.spans(Int(at)) { @is_withdrawal_from(old self, named) }
   }
 
-  edition = @accepted_for(channel)
+  edition = @look_up_remaining(channel)
       .first_where(edition => edition.number == number and edition.span.covers(Int(at)))
     else fail NoSuchEdition { channel, number, at }
 

@@ -40,9 +40,9 @@ type Step =
   | resend(Station, Draft?)
   | withdraw(Station, Number, Time)
   | withdraw_one(Choice, Length)
-  | mend(Draft)
-  | mend_one(Choice, Draft)
-  | mend_back(Choice)
+  | replace(Draft)
+  | replace_one(Choice, Draft)
+  | replace_with_sent(Choice)
 
 data Issue { channel: Channel, number: Int, start: Int, end: Int, slots: List<Slot> }
 
@@ -104,7 +104,7 @@ fn record(edit ledger: Ledger, edit model: Model, sample: Sample) {
       expect minutes.last() == (Int(sample.at) + 9).floor_div(60)
       model.samples.push(sample)
     }
-    some(at) => if model.samples[at] == sample {
+    some(position) => if model.samples[position] == sample {
       expect ledger.record(sample).is_empty()
     } else {
       expect ledger.record(sample) fails crediter.Conflict { .. }
@@ -114,14 +114,16 @@ fn record(edit ledger: Ledger, edit model: Model, sample: Sample) {
 
 fn expect_corrections(corrections: [Correction], earlier: [Viewing], model: Model) {
   var expected = List<Correction>()
-  for at, after in model.everything() {
-    if after != earlier[at] { expected.push(Correction { before: earlier[at], after }) }
+  for position, after in model.everything() {
+    if after != earlier[position] {
+      expected.push(Correction { before: earlier[position], after })
+    }
   }
 
   expect corrections == expected
-  for at, correction in corrections {
-    expect_same(correction.before, expected[at].before)
-    expect_same(correction.after, expected[at].after)
+  for position, correction in corrections {
+    expect_same(correction.before, expected[position].before)
+    expect_same(correction.after, expected[position].after)
   }
 }
 
@@ -210,7 +212,7 @@ fn withdraw(edit ledger: Ledger, edit model: Model, channel: Channel, number: In
 
 // The corrected issue ends up in force, and only those that it clashes with go. Then it's done
 // again, as a retry would.
-fn mend(edit ledger: Ledger, edit model: Model, corrected: Issue) {
+fn replace_issue(edit ledger: Ledger, edit model: Model, corrected: Issue) {
   earlier = model.everything()
   model.withdrawn += model.issues.filter(issue => clash(corrected, issue))
   model.withdrawn.retain(issue => issue != corrected)
@@ -237,7 +239,7 @@ fn Model.stretches(self, channel: Channel, start: Int, end: Int) -> List<Stretch
   stretches
 }
 
-test "any run of samples, revisions, editions, withdrawals and mends is credited as the model says" (
+test "any run of samples, revisions, editions, withdrawals and replacements matches the model" (
   steps: List<Step>,
   from: Time,
   to: Time,
@@ -281,16 +283,18 @@ test "any run of samples, revisions, editions, withdrawals and mends is credited
         second = issue.start + offset % (issue.end - issue.start)
         withdraw(edit ledger, edit model, issue.channel, issue.number, second)
       }
-      :mend(draft) => mend(edit ledger, edit model, draft.issue())
+      :replace(draft) => replace_issue(edit ledger, edit model, draft.issue())
       // This one takes an edition's channel and number, so it often clashes.
-      :mend_one(choice, draft) => if not model.issues.is_empty() {
+      :replace_one(choice, draft) => if not model.issues.is_empty() {
         wrong = model.issues[choice % model.issues.size]
         corrected = Issue { ..draft.issue(), channel: wrong.channel, number: wrong.number }
-        mend(edit ledger, edit model, corrected)
+        replace_issue(edit ledger, edit model, corrected)
       }
-      :mend_back(choice) => {
+      :replace_with_sent(choice) => {
         sent = model.withdrawn + model.issues
-        if not sent.is_empty() { mend(edit ledger, edit model, sent[choice % sent.size]) }
+        if not sent.is_empty() {
+          replace_issue(edit ledger, edit model, sent[choice % sent.size])
+        }
       }
     }
   }
