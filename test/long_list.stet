@@ -1,33 +1,20 @@
 // Applies long lists of editions in one call, which may take three times as long at most as a call
 // for each channel, whatever the list's order and shape. The longest have 109,500 editions.
 
-import crediter { Channel, Edition, Ledger, Schedule, Second, Slot, Span }
+import crediter { Edition, Ledger, Schedule }
 import random
-import ./panel { cpu_time }
-
-fn channel_of(number: Int) -> Channel { Channel("channel {number}") }
-
-fn hours(day: Int, first: Int, end: Int) -> Span {
-  Span { start: Second((day * 24 + first) * 3600), end: Second((day * 24 + end) * 3600) }
-}
-
-fn edition_of(channel: Int, day: Int, number: Int, first: Int, end: Int) -> Edition {
-  slots = List.filled_by(end - first, n => {
-    span = hours(day, first + n, first + n + 1)
-    Slot { program: "Show", start: span.start, end: span.end }
-  })
-
-  Edition(Schedule(channel_of(channel), slots), hours(day, first, end), number)
-}
+import ./timing { cpu_time }
+import ./world { channel_of, days_in_year, edition_of, hour, hours, whole_days }
 
 // Each channel has three editions a day, and they're listed by channel.
 fn archive(channels: Size, days: Size) -> List<Edition> {
   var all = List<Edition>()
-  for channel in 0..channels {
+  for number in 0..channels {
+    channel = channel_of(number)
     for day in 0..days {
-      all.push(edition_of(channel, day, 1, 0, 24))
-      all.push(edition_of(channel, day, 2, 0, 24))
-      all.push(edition_of(channel, day, 3, 20, 21))
+      all.push(edition_of(channel, "Show", whole_days(day), 1, slot_length: hour))
+      all.push(edition_of(channel, "Show", whole_days(day), 2, slot_length: hour))
+      all.push(edition_of(channel, "Show", hours(day, 20, 21), 3, slot_length: hour))
     }
   }
 
@@ -62,7 +49,7 @@ fn compare(name: Str, take all: List<Edition>, refusal: Str = "") {
 
     expected = if refusal.is_empty() { apart } else { Ledger() }
     for editions in by_channel {
-      (channel, year) = (editions[0].channel(), hours(0, 0, 365 * 24))
+      (channel, year) = (editions[0].channel(), whole_days(0, days_in_year))
       if together.stretches(channel, year) != expected.stretches(channel, year) {
         panic("the wrong editions were accepted")
       }
@@ -76,13 +63,13 @@ fn compare(name: Str, take all: List<Edition>, refusal: Str = "") {
 
 fn main() {
   var rng = random.new(1)
-  for (channels, days) in [(2000, 10), (500, 30), (100, 365)] {
+  for (channels, days) in [(2000, 10), (500, 30), (100, days_in_year)] {
     var shuffled = archive(channels, days)
     rng.shuffle(edit shuffled)
     compare("{channels} channels, shuffled", shuffled)
   }
 
-  year = archive(100, 365)
+  year = archive(100, days_in_year)
   compare("by channel", year)
   compare("by day", year.sorted_by(edition => Int(edition.span.start) / 86_400))
 

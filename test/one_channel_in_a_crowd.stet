@@ -1,8 +1,9 @@
 // Re-crediting a channel shouldn't cost more because of what the ledger holds for other channels,
 // whatever that is. This times each kind of step for two homes, alone and in each kind of crowd.
 
-import crediter { Channel, Edition, Home, Ledger, Sample, Schedule, Second, Span }
-import ./panel { Panel, Step, days }
+import crediter { Channel, Edition, Home, Ledger, Sample, Schedule }
+import ./panel { Panel, Step }
+import ./world { days_in_week, evening, hours, minutes_an_evening }
 
 type Crowd = nobody | in_the_same_minutes | in_other_minutes | of_editions
 
@@ -10,19 +11,22 @@ fn add_crowd(edit ledger: Ledger, crowd: Crowd) {
   for number in 0..1000 {
     home = Home("other home {number}")
     channel = Channel("other channel {number % 50}")
-    for n in 0..days * 240 {
-      evening = n / 240 * 86_400 + 18 * 3600 + n % 240 * 60
-      later = evening + (number + 1) * days * 86_400
+    for day in 0..days_in_week {
+      later_day = day + (number + 1) * days_in_week
       match crowd {
         :nobody => {}
-        :in_the_same_minutes => ledger.record(Sample { home, at: Second(evening), channel })
-        :in_other_minutes => ledger.record(Sample { home, at: Second(later), channel })
-        :of_editions => if n % 240 == 0 {
-          span = Span { start: Second(evening), end: Second(evening + 3600) }
-          ledger.apply_edition(Edition(Schedule(channel, []), span, number))
-        }
+        :in_the_same_minutes => record_each_minute(edit ledger, home, channel, day)
+        :in_other_minutes => record_each_minute(edit ledger, home, channel, later_day)
+        :of_editions =>
+          ledger.apply_edition(Edition(Schedule(channel, []), hours(day, 18, 19), number))
       }
     }
+  }
+}
+
+fn record_each_minute(edit ledger: Ledger, home: Home, channel: Channel, day: Int) {
+  for n in 0..minutes_an_evening {
+    ledger.record(Sample { home, at: evening(day, n * 60), channel })
   }
 }
 
