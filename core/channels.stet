@@ -19,10 +19,10 @@ fn Ledger.look_up_remaining(self, channel: Channel) -> [Edition] {
   if @timelines.get(channel) is some(timeline) { timeline.editions } else { [] }
 }
 
-fn Ledger.look_up_withdrawn(self, channel: Channel) -> [Edition] {
-  claim result == @withdrawn_from(channel)
+fn Ledger.look_up_is_withdrawn(self, edition: Edition) -> Bool {
+  claim result == @has_withdrawn(edition)
 
-  if @timelines.get(channel) is some(timeline) { timeline.withdrawn } else { [] }
+  @timelines.get(edition.channel()) is some(timeline) and timeline.withdrawn.has(edition)
 }
 
 // The claims are written in terms of these definitions.

@@ -49,14 +49,9 @@ fn Ledger.would_clash(self, edition: Edition, editions: [Edition], group: [Size]
   proved require is_group_of(group, editions, edition.schedule.channel)
   claim result == @has_clash(edition, editions)
 
-  withdrawn = @look_up_withdrawn(edition.channel())
-  if withdrawn.has(edition) { return false }
-
-  clashes_in_list = group.any(position => {
-    edition.clashes_with(editions[position]) and not withdrawn.has(editions[position])
-  })
-
-  clashes_in_list or @look_up_remaining(edition.channel()).any(other => edition.clashes_with(other))
+  if @look_up_is_withdrawn(edition) { return false }
+  group.any(n => edition.clashes_with(editions[n]) and not @look_up_is_withdrawn(editions[n]))
+    or @look_up_remaining(edition.channel()).any(other => edition.clashes_with(other))
 }
 
 // The claims are written in terms of these definitions.

@@ -13,13 +13,7 @@ data Snapshot { viewing: Viewing, log: ReceiverLog }
 fn Ledger.exchange(edit self, going: [Edition], take coming: List<Edition>) -> List<Correction> {
   proved require going.all_distinct(edition => edition)
   proved require every edition in going { @has_edition(edition) }
-  proved require every edition in coming {
-    (every other in coming { not clash(edition, other) })
-      and every other in @editions_of(edition.schedule.channel) {
-        going.has(other) or not clash(edition, other)
-      }
-  }
-
+  proved require @can_accept(coming, going)
   claim @is_exchange_in(old self, going, old coming) and corrects_exactly(result, old self, self)
 
   spec unrevised = self
@@ -47,10 +41,7 @@ fn Ledger.withdraw_all(edit self, editions: [Edition]) {
 }
 
 fn Ledger.accept_all(edit self, take editions: List<Edition>) {
-  proved require every edition in editions {
-    (every other in editions { not clash(edition, other) })
-      and every other in @editions_of(edition.schedule.channel) { not clash(edition, other) }
-  }
+  proved require @can_accept(editions, [])
 
   claim @is_exchange_in(old self, [], old editions)
 
@@ -122,13 +113,24 @@ fn Ledger.corrections_to(self, take earlier: List<Snapshot>) -> List<Correction>
 
 // The claims are written in terms of these definitions.
 
+// Whether the coming editions would be neither withdrawn nor in a clash, once the others had gone.
+spec fn Ledger.can_accept(self, coming: [Edition], going: [Edition]) -> Bool {
+  every edition in coming {
+    not @has_withdrawn(edition)
+      and not going.has(edition)
+      and (every other in coming { not clash(edition, other) })
+      and every other in @editions_of(edition.schedule.channel) {
+        going.has(other) or not clash(edition, other)
+      }
+  }
+}
+
 // Whether this is the other ledger, with the first editions withdrawn and the second in force.
 spec fn Ledger.is_exchange_in(self, other: Ledger, gone: [Edition], come: [Edition]) -> Bool {
   @has_samples_and_plain_slots_of(other) and every edition: Edition {
     @has_edition(edition)
         == (come.has(edition) or other.has_edition(edition) and not gone.has(edition))
-      and @has_withdrawn(edition)
-        == (not come.has(edition) and (other.has_withdrawn(edition) or gone.has(edition)))
+      and @has_withdrawn(edition) == (other.has_withdrawn(edition) or gone.has(edition))
   }
 }
 

@@ -69,8 +69,7 @@ fn Ledger.without_repeats(self, editions: [Edition], groups: [List<Size>]) -> Li
 }
 
 fn Ledger.is_new(self, edition: Edition) -> Bool {
-  not @look_up_remaining(edition.channel()).has(edition)
-    and not @look_up_withdrawn(edition.channel()).has(edition)
+  not @look_up_remaining(edition.channel()).has(edition) and not @look_up_is_withdrawn(edition)
 }
 
 // The claims are written in terms of these definitions.

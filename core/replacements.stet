@@ -12,7 +12,12 @@ pub fn Ledger.replace_edition(edit self, edition: Edition) -> ignorable List<Cor
   remaining = @look_up_remaining(edition.channel())
   if remaining.has(edition) { return [] }
 
-  @exchange(going: remaining.filter(other => edition.clashes_with(other)), coming: [edition])
+  clashing = remaining.filter(other => edition.clashes_with(other))
+  if edit @timelines.get(edition.channel()) is some(timeline) {
+    timeline.forget_withdrawal(edition)
+  }
+
+  @exchange(going: clashing, coming: [edition])
 }
 
 // The claims are written in terms of these definitions.

@@ -44,20 +44,19 @@ pub fn Timeline.replace_plain(edit self, take schedule: Schedule) {
   @plain = schedule
 }
 
-// The edition takes over each part of its span that no higher one decides, even if it was withdrawn
-// before. If it already remains, nothing changes.
+// The edition takes over each part of its span that no higher one decides. A repeat changes
+// nothing.
 pub fn Timeline.add(edit self, take edition: Edition) {
   proved require edition.schedule.channel == @plain.channel
   proved require every other in @editions { not clash(edition, other) }
-  claim @plain == old @plain
+  proved require not @withdrawn.has(edition)
+  claim @plain == old @plain and @withdrawn == old @withdrawn
   claim every other: Edition {
     @editions.has(other) == (other == old edition or (old @editions).has(other))
-      and @withdrawn.has(other) == (other != old edition and (old @withdrawn).has(other))
   }
 
   if @editions.has(edition) { return }
 
-  @withdrawn.retain(other => other != edition)
   cut_at(edit @handovers, edition.span.start)
   cut_at(edit @handovers, edition.span.end)
   prove has_edges(@handovers, edition.span)
@@ -101,6 +100,16 @@ pub fn Timeline.withdraw(edit self, edition: Edition) {
   position = @editions.find(edition) else panic("the caller found this edition here")
   @withdrawn.push(@editions.remove(position))
   hand_back(edit @handovers, position, @editions)
+}
+
+// Lets a withdrawn edition be added again.
+pub fn Timeline.forget_withdrawal(edit self, edition: Edition) {
+  claim @plain == old @plain and @editions == old @editions
+  claim every other: Edition {
+    @withdrawn.has(other) == (other != edition and (old @withdrawn).has(other))
+  }
+
+  @withdrawn.retain(other => other != edition)
 }
 
 // Updates the handovers, now that the edition at the position `removed` has been taken from among
