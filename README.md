@@ -1,10 +1,12 @@
 # crediter
-Credits a panel's ten-second channel samples to broadcast programs. For each home and minute, it
-gives the whole seconds spent on each program. When a schedule is corrected after air, it re-credits
-the minutes that the revision touched, and tells you which they were.
+This package tells an audience panel's analysts which programs each home watched. Every ten seconds, a
+receiver in each home logs the channel that it hears. You put those samples and the broadcast schedules
+in a `Ledger`, and it credits each second of viewing to a program, minute by minute. When a schedule is
+corrected after air, it tells you which minutes changed.
 
-Add it to a Stet project with `stet add DIR panel/crediter`, where DIR is this folder. It needs no
-grants.
+## Crediting a minute
+Add the package to a Stet project with `stet add DIR panel/crediter`, where DIR is this folder. It needs
+no grants. Put this in src/main.stet, and run it with `stet run src/main.stet`.
 
 ```stet
 import panel/crediter { Ledger, Sample, Schedule, Second, Slot }
@@ -25,59 +27,31 @@ fn main() {
 }
 ```
 
-demo/main.stet is a longer example, with real dates, a schedule source and a revision. Build it with
+A sample stands for the ten seconds that start at its time, or until the home's next sample if that's
+sooner. Seconds that no slot covers go to the channel, with no program. A `Second` and a `Minute` count
+from 1970, in UTC, and you make them with `Second.of(moment)` and `Minute.containing(second)`.
+
+- `record` takes samples in any order, and returns the minutes that a new one falls in.
+- `apply` sets a channel's *plain schedule*. It replaces the **whole** of the last one, so a slot that you
+  leave out is withdrawn. Like every call that changes a schedule, it returns a `Correction`, with
+  `before` and `after`, for each home and minute whose credits changed.
+- `credits` returns a `Viewing`, which has the seconds viewed and each program's share, in the order watched.
+- `minutes()` lists the minutes with any viewing, earliest first, and `report(minute)` has the `Viewing` of
+  each home that watched, in order of their ids.
+- `viewing.adds_up()` checks the sum of credits that you've stored or adjusted.
+
+demo/main.stet is a longer example, with real dates and a revision. Build it with
 `stet build demo/main.stet -o tmp/demo`, and run tmp/demo.
 
-| Call | What it does |
-|-|-|
-| `Schedule(channel, slots)` | Makes a channel's schedule. Fails if slots overlap, or one has no length. |
-| `parse_schedule(channel, text)` | The same, from CSV with the columns `program`, `start` and `end`. Times are RFC 3339, in whole seconds. |
-| `ledger.record(sample)` | Adds a sample, in any order, and returns the minutes that it falls in. A repeat returns no minutes. Fails if the home has another channel at that second. |
-| `ledger.apply(schedule)` | Replaces the **whole** of the channel's last plain schedule. Returns a `Correction`, with `before` and `after`, for each home and minute whose seconds changed. |
-| `refresh(edit ledger, answer)` | Applies the answer of `ScheduleSource.read(host, channel)`, or fails if it has no schedule. |
-| `Edition(schedule, span, number)` | Makes a numbered edition for a `Span { start, end }`. Fails if the span has no length, or a slot is wholly outside it. |
-| `ledger.apply_edition(edition)` | Lays it over the lower editions and the plain schedule, and returns corrections as `apply` does. Fails with a `Clash`. |
-| `ledger.apply_editions(editions)` | The same for several, as one step. If any clashes, none is applied. |
-| `refresh_editions(edit ledger, answer)` | Applies the answer of `EditionSource.read(host, channel, span)` in that way, or fails if the read did. |
-| `ledger.replace_edition(edition)` | Withdraws every edition that it clashes with and accepts it, as one step, and returns corrections as `apply` does. It's never refused. |
-| `ledger.withdraw_edition(channel, number, at)` | Withdraws the edition with that number whose span has the second `at`, and returns corrections as `apply` does. Fails with `NoSuchEdition`. |
-| `ledger.stretches(channel, span)` | Lists the span's stretches in order. Each has a `start`, an `end` and the deciding edition's `number`, or none. |
-| `ledger.credits(home, minute)` | Returns a `Viewing`: the seconds viewed, and the seconds of each channel and program. |
-| `ledger.minutes()`, `ledger.report(minute)` | List the minutes with any viewing, and each home's `Viewing` for one of them. |
-| `viewing.adds_up()` | Checks the sum rule, for credits that you've stored or adjusted. |
+## Reading schedules
+`parse_schedule(channel, text)` reads CSV with the columns `program`, `start` and `end`. Times are RFC 3339,
+in whole seconds. If a column is named `channel`, just that channel's rows are used, so only they can
+overlap or have no length. Otherwise every row is used. Byte order marks and empty lines before the header
+are skipped, and a header alone is a schedule with no slots.
 
-A `Second` and a `Minute` count from 1970, in UTC. Make them with `Second.of(moment)` and
-`Minute.containing(second)`. A sample stands for the ten seconds that start at its time, or until the
-home's next sample if that's sooner. Seconds that no slot covers go to the channel, with no program.
-
-The ledger is in memory. A week of 1,000 homes that watch four hours a day, or ten million samples,
-takes about 800 MB, and a second or two each to record and to report. Re-crediting all of it takes about
-three seconds on one channel, and up to about half as long again on 100. Apply schedules before samples
-if you can, since a first schedule that comes later returns a correction for every minute watched.
-
-## Reading CSV
-If the header has a column named exactly `channel`, in any position, `parse_schedule` uses just the
-rows of the channel that you name. Overlaps, and slots with no length, only count among those. If there
-are rows but none for that channel, it fails with `BadListing.channel_not_listed`, so that a misspelled
-name can't withdraw every slot. Without that column, every row is the named channel's.
-
-Byte order marks and empty lines before the header are skipped, however many there are and in any order.
-A mark anywhere else is part of its name or its cell.
-
-Text that doesn't end in a line break, LF or CRLF, may have been cut off, so it fails with
-`BadListing.no_last_line_break`, even if it's only a header. If you know that the text is whole, add
-the line break yourself. That rule can't catch every cut: **one right after a row's line break still
-reads as a shorter schedule,** and one right after the header's as a schedule with no slots. Applying
-either withdraws the missing rows.
-
-## Reading schedules, and testing with revisions
-Your program provides the port `ScheduleSource`, in whatever protocol its host speaks. Its schedule
-has to name the channel that was asked for, or the read panics, and `stet check` warns of a provider
-where that could happen. If the name comes from the host, compare it first, and return `failed`.
-
-In a .tests file, `with crediter` provides a fake source. `publish` revises it at once, and
-`publish_after` after that many more reads of the channel, which suits a run that the test starts with
-one call.
+To read from a host, provide the port `ScheduleSource`, and pass its answer to `refresh`. In a .tests file,
+`with crediter` provides a fake source. `publish` revises it at once, and `publish_after` does so after
+that many more reads of the channel.
 
 ```stet
 import panel/crediter { Ledger, Program, Sample, Schedule, ScheduleSource, Slot, refresh }
@@ -100,18 +74,18 @@ test "the schedule changes partway through the run" with crediter {
 ```
 
 ## Editions
-An edition is a schedule with a span and a number, where higher means issued later. Each second is
-decided by the highest-numbered edition whose span has it, so they may arrive in any order. If that
-edition has no slot there, the second has no program. A slot counts only inside its edition's span.
-The plain schedule, which `apply` and `refresh` replace, counts only where no edition's span does.
+An `Edition` is a schedule with a span of time and a number, where higher means issued later. Each second
+is decided by the highest-numbered edition whose span has it, even if that has no slot there. Its slots count
+only inside its span, and the plain schedule counts only where no edition's span does. Once the ledger has
+accepted an edition, it *remains* until it's withdrawn, and only remaining editions decide anything.
 
-Editions of a channel may share a number if their spans don't overlap. One with the same number, span
-and slots as an accepted one is a repeat, and changes nothing. Any other with the same number and an
-overlapping span is a `Clash`, even where a higher one has replaced both.
+Two different editions of a channel *clash* if they have the same number and overlapping spans, even where
+a higher one hides both. One with the same number, span and slots as an accepted one is a repeat.
 
-To read editions from a host, provide the port `EditionSource`. It answers with the channel's editions
-that overlap the span, each one whole, and every one has to name that channel, or the read panics.
-`with crediter` provides a fake of it too, which answers with all that are published and overlap.
+Pass an edition to `apply_edition`, or a list to `apply_editions`. `stretches(channel, span)` says which
+number decides each part of a span. To read editions from a host, provide the port `EditionSource`, and
+pass its answer to `refresh_editions`. It should answer with every edition that overlaps the span, whole,
+as its fake does with all that have been published.
 
 ```stet
 import panel/crediter {
@@ -138,19 +112,10 @@ test "a plan that comes late doesn't undo the patch" with crediter {
 }
 ```
 
-With a year of editions, three for each day, reporting takes about a tenth longer than with a plain
-schedule. Applying a new edition credits again the channel's viewing in its span, and a repeat doesn't.
-A list of many channels' editions takes about as long in one call as in a call for each channel, in any
-order: under a second for a year of 100 channels.
-
-## Mending a wrong edition
-Pass the corrected edition to `replace_edition`, under the same number. A higher number of your own
-could clash with the broadcaster's next.
-
-Every remaining edition that it clashes with is withdrawn, **whole**, even where its span goes beyond
-the corrected one's. There may be none. All other editions stay, and higher ones still decide over it.
-The corrections go from before the whole step to after it. If the edition already remains, nothing
-changes, so it's safe to retry.
+### Mending a wrong edition
+Pass the corrected edition to `replace_edition`, under the same number, since a higher number of your own
+could clash with the broadcaster's next. Every remaining edition that clashes with it is withdrawn
+**whole**, even where its span goes beyond the corrected one's.
 
 ```stet
 import panel/crediter { Edition, Ledger, Program, Sample, Schedule, Slot, Span }
@@ -175,115 +140,109 @@ test "a log that was cut off is replaced by the whole one" {
 }
 ```
 
-Use `withdraw_edition` for an edition that nothing takes the place of. Name it by its channel, its number
-and a second that you know is in its own span, even one that a higher edition decides. A stretch doesn't
-tell you that, since neighboring editions with the same number share one. Each second that it decided
-goes to the highest-numbered remaining edition whose span has it, or else to the plain schedule.
+If nothing takes the edition's place, call `withdraw_edition(channel, number, at)`, where `at` is any second
+that you know is in its own span. A stretch doesn't tell you that, since neighboring editions with the same
+number share one.
 
-**Only replacing brings a withdrawn edition back.** If you apply it again, or read it from a source, it's
-a repeat: the call succeeds, and the edition changes nothing and clashes with nothing. So you can go on
-polling a host that still has it. If you withdraw one by mistake, pass it to `replace_edition`.
-
-**A new ledger doesn't know what an earlier one withdrew,** so if a host has both the wrong edition and
-the corrected one, its whole answer is refused as a `Clash`. Before you poll, pass the wrong one to
-`apply_edition`, and then the corrected one to `replace_edition`. Replacing alone isn't enough, since it
-only withdraws editions that the ledger has.
+**Only replacing brings a withdrawn edition back.** Applying it again succeeds and changes nothing, so you
+can go on polling a host that still has it.
 
 ## Limits
-- Gaps between samples aren't filled. Ones that come 11 and 9 seconds apart in turn give 57 seconds a
-  minute.
-- A slip in one CSV row's channel isn't noticed. A row for `north ` among rows for `north` is left out.
-- A byte order mark inside the first name's quotes is part of that name, so it hides a `channel` column.
+**Samples and credits**
+- Gaps between samples aren't filled. Ones that come 11 and 9 seconds apart in turn give 57 seconds a minute.
+- If a minute's programs only change their order, `credits` shows that, but there's no correction.
 - `adds_up` only checks the sum. It passes 600 seconds viewed, with credits of 700 and -100.
-- Long spans are slow when there are many of them, as with editions "until further notice", or a log
-  that's reissued each day for the whole year so far. With a year's viewing, those can take minutes.
-- Recording is slower for homes that change channel all the time: two or three times as long if they do
-  so at every sample.
-
-There are more under "What's proved", where it says what's up to you.
-
-## What's proved
-**Credits**
-- For every home and minute, the credits add up to exactly the seconds viewed, which are at most 60.
-  For any `Viewing`, `adds_up` tells you correctly whether its credits add up.
-- A second counts as viewed, once, if the home has a sample at it or in the nine seconds before. The
-  latest such sample gives its channel.
-- Each program gets exactly the seconds in which the home was on its channel and it was on air. The
-  highest-numbered edition whose span has the second says what was on air, leaving out withdrawn ones.
-  If there's none, the plain schedule does.
-- No channel is credited unless that home has a sample of it that falls in the minute, and no program
-  unless that channel has a slot for it there.
-- Credits depend only on the home's accepted samples, the editions that remain and the latest plain
-  schedules, and not on when or how often they arrived. Order does decide which of two conflicting
-  samples or clashing editions is accepted, which editions a withdrawal or a replacement finds, and
-  which plain schedule is the latest.
-- `minutes` and `report` list every minute and home with any viewing, once and in order, and no other.
-- Stretches cover their span exactly and in order, and each has the number of the edition that decides
-  all of its seconds, or none if no edition does. Neighbors always differ in that. A span with no length
-  has no stretches.
-
-**What a call changes**
-- A new sample changes only its own home's credits, in the minutes that it falls in.
-- A plain schedule changes only its own channel's credits, in minutes that overlap a slot that it
-  added, removed or altered. It leaves the editions alone.
-- Applying an edition never changes a second of another channel, one outside its span, or one that a
-  higher edition decides. It leaves the plain schedule alone.
-- A withdrawal takes away just the edition that you named, and changes only the seconds that it decided.
-  It leaves the plain schedule alone.
-- Replacing is never refused. It leaves the edition that you gave in force, even if it was withdrawn,
-  and withdraws just the remaining ones that clash with it. It leaves the plain schedule alone. If the
-  edition already remains, nothing changes, so doing it twice is the same as doing it once.
-- No schedule, edition, withdrawal or replacement changes the seconds viewed. Each returns one true
-  correction for every home and minute whose credits changed, and for no other, by minute and then by
-  home. A change in just the order of a minute's programs gets none.
-- A repeat changes nothing. That's a sample that's already recorded, the plain schedule that a channel
-  already has, or applying an edition that was accepted before, even one that's been withdrawn. It
-  doesn't matter what order the slots were listed in.
-- A refusal or a failed read changes nothing.
-- Reading and refreshing one channel, from either source, changes no other channel's credits. That
-  rests on the answer naming the right channel, which is checked on every read.
-
-**What's refused**
-- A sample is refused just when its home has another channel at that second, and the refusal names
-  that channel.
-- A schedule is refused just when slots overlap or one has no length, and the refusal names slots that
-  are at fault.
-- Making an edition fails just when its span has no length or a slot is wholly outside it, and the
-  refusal names that span or such a slot.
-- Applying editions fails just when one clashes with an accepted one, or with another in the same call.
-  Otherwise all of them are accepted. Withdrawn ones clash with nothing, and stay withdrawn.
-- A clash is reported as a `Clash`, with the channel and number of an edition that clashes. That's proved
-  for `apply_edition` and `apply_editions`, and only tested for `refresh_editions`.
-- A withdrawal is refused just when no remaining edition of the channel has that number and that second
-  in its span. The refusal has the channel and the number.
-- If a source answers `unknown_channel` or `failed`, `refresh` and `refresh_editions` fail with the same.
-  They never call a channel unknown unless the source did. A read that timed out, was canceled, broke or
-  was cut short fails with `no_answer`.
 
 **CSV**
-- `parse_schedule` gives the schedule the channel that you named.
-- If there's a `channel` column, the schedule has the slots of all that channel's rows, and no others.
-  Text that only has other channels' rows is refused. Skipping byte order marks, finding the column and
-  reading each row are only tested, and so is using every row when there's no such column.
-- Text that doesn't end in a line break is refused. Refusing a cut after a line break inside quotes is
-  only tested.
+- Text that doesn't end in LF or CRLF may have been cut off, so it fails with
+  `BadListing.no_last_line_break`, even if it's only a header. If you know that it's whole, add one.
+- **A cut right after a line break still reads as a shorter schedule,** and applying that withdraws the
+  missing rows, so check that a download is whole. If you made an edition of it, the whole one will clash,
+  and you'll need `replace_edition`.
+- The column has to be named exactly `channel`. One named `Channel` is ignored, and then every row goes to
+  the channel that you named.
+- A byte order mark after the header has begun is part of its name or its cell. So one inside the first
+  name's quotes hides a `channel` column.
+- A slip in one row's channel isn't noticed. A row for `north ` among rows for `north` is left out.
 
-The proofs start from the samples, schedules and editions that you pass in, so these are up to you:
-- Check that a download is whole. CSV that was cut right after a line break may read as a shorter
-  schedule. If you make an edition of that, the whole one clashes with it, so use `replace_edition`.
-- If a CSV has several channels' rows, see that its column is named exactly `channel`. One named
-  `Channel` is ignored like any other, and then every row goes to the channel that you named.
-- Finish one read of a channel's plain schedule before you start the next, or an older answer may undo
-  a newer one.
+**Sources**
+- A read may take 60 seconds at most.
+- An answer has to name the channel that was asked for, in every edition, or the read panics. `stet check`
+  warns of a provider where that could happen. If the name comes from the host, compare it first, and
+  return `failed`.
+- The plain schedule that's applied last wins. Finish one read of a channel before you start the next, or
+  an older answer may undo a newer one.
+- **A new ledger doesn't know what an earlier one withdrew,** so if a host has both a wrong edition and the
+  corrected one, its whole answer is refused. Before you poll, pass the wrong one to `apply_edition`, and
+  then the corrected one to `replace_edition`. Replacing alone only withdraws editions that the ledger has.
+
+**Time and memory**
+- The ledger is in memory. A week of 1,000 homes that watch four hours a day, or ten million samples, takes
+  about 800 MB, and a second or two each to record and to report. Re-crediting all of it takes about three
+  seconds on one channel, and up to about half as long again on 100.
+- Apply schedules before samples if you can, since a first schedule that comes later returns a correction
+  for every minute watched.
+- With a year of editions, three for each day, reporting takes about a tenth longer. One list of those for
+  100 channels is applied in under a second, in any order.
+- A new edition re-credits its whole span, though a repeat doesn't. So many long spans are slow, as with
+  editions "until further notice", or a log that's reissued daily for the whole year so far. With a year's
+  viewing, those can take minutes.
+- Recording may be slower for homes that change channel all the time. It takes two or three times as long
+  if they do so at every sample.
+
+## What's proved
+The proofs start from the samples, schedules and editions that you pass in.
+
+**Credits**
+- For every home and minute, the credits add up to exactly the seconds viewed, which are at most 60. Each
+  second that a sample stands for counts once. `adds_up` answers correctly for any `Viewing`.
+- Each program gets exactly the seconds in which the home was on its channel and it was on air, by the
+  deciding edition or else the plain schedule.
+- Credits depend only on the home's recorded samples, the remaining editions and the latest plain schedules,
+  and not on when or how often they arrived. Order does decide which of two conflicting samples or clashing
+  editions is refused, and what a withdrawal or a replacement finds.
+- `minutes` and `report` list just the minutes and homes with viewing, once each and in order.
+- Stretches cover their span exactly and in order. Each has the number that decides all of its seconds, or
+  none, and neighbors always differ in that. A span with no length has no stretches.
+
+**Changes**
+- A sample changes only its own home's credits, in the minutes that it falls in.
+- A plain schedule changes only its own channel's credits, in minutes that overlap a slot that it added,
+  removed or altered. It leaves the editions alone, and no call for editions changes a plain schedule.
+- Applying an edition never changes a second of another channel, one outside its span, or one that a higher
+  edition decides. A withdrawal takes just the edition named, and changes only the seconds that it decided.
+- Replacing is never refused. Afterward the edition given remains, and just those that clashed with it have
+  been withdrawn.
+- None of those changes to schedules alters the seconds viewed. Their corrections are true, complete and
+  never repeated, and they come by minute and then by home.
+- Repeating a sample, a channel's current plain schedule, an accepted edition or the replacement that you
+  just made changes nothing, whatever order the slots are listed in. Nor does a refusal or a failed read.
+- Refreshing one channel changes no other's credits. That rests on the answer naming the right channel,
+  which is checked on every read.
+
+**Refusals.** Each of these calls fails in just the case given, and names what's at fault.
+- A sample fails with `Conflict` if its home has another channel at that second.
+- A schedule fails with `BadSchedule` if slots overlap, or one has no length.
+- Making an edition fails with `BadEdition` if its span has no length, or a slot is wholly outside it.
+- Applying editions fails with `Clash` if one clashes with a remaining one, or with another in the same call,
+  and then none is applied. Withdrawn ones don't count, and stay withdrawn.
+- A withdrawal fails with `NoSuchEdition` if no remaining edition fits.
+
+**Sources and CSV**
+- `refresh` and `refresh_editions` pass on a source's `unknown_channel` or `failed`, and never call a channel
+  unknown unless it did. A read that timed out, was canceled, broke or was cut short fails with `no_answer`.
+- `parse_schedule` gives the schedule the channel that you named, and refuses text with no last line break.
+  If it finds a `channel` column, it takes all of that channel's rows and no others, and refuses text that
+  only has other channels' rows.
 
 ## What's only tested
-- That a minute's credits are in the order watched. Generated runs are compared with a
-  second-by-second model.
-- Reading slots from CSV, on generated schedules and listings, on those cut at every length, and on
-  broken rows.
-- The fake sources, with tasks that use them at the same time. The one for plain schedules is also
-  compared with a model.
-- That a refusal names the first edition in the list that clashes.
-- That many channels, or a long list of editions, cost little more. Scripts compare the times.
-- The 60-second limit on a read, and the wording of the error messages.
-- That the four examples above run in a program that adds the package with no grants.
+- The order of a minute's credits is compared with a second-by-second model, in generated runs.
+- Generated and broken CSV tests the rest of reading it: skipping byte order marks, finding the `channel`
+  column, using every row without one, reading each row, and refusing a cut inside quotes.
+- Tests show that a `Clash` names the first edition in the list that clashes, that `refresh_editions` passes
+  it on, and that other channels' rows alone fail with `BadListing.channel_not_listed`.
+- The fake sources are tested with tasks that use them at the same time, and the one for plain schedules
+  against a model.
+- Scripts check that many channels, or a long list of editions, cost little more time.
+- The time limit on a read and the wording of the messages are tested, and a script runs the four examples
+  above in a new program.

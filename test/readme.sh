@@ -17,9 +17,8 @@ cd user
 stet add "$package" panel/crediter
 
 example 1 > src/main.stet
-stet build src/main.stet --dev -o tmp/example
-tmp/example > tmp/printed
-printf 'News 25\nQuiz 35\n' | diff - tmp/printed
+stet run src/main.stet > printed
+printf 'News 25\nQuiz 35\n' | diff - printed
 
 mkdir tests
 for n in 2 3 4; do
