@@ -1,9 +1,12 @@
 // Holds a run's samples and schedules. Credits are worked out from those when they're asked for, so
 // they can't go stale, and don't depend on the order in which things arrived.
 
+// These say what the ledger holds, and what its credits mean.
 part audiences, channels, meaning
-part affected, recrediting
+
+// These have the calls that change the schedules, and the re-crediting that they share.
 part revisions, reissues, clashes, withdrawals, replacements
+part affected, recrediting
 
 import ./edition as editing { Edition, Span, clash, deciding }
 import ./receiver_log { Reading, ReceiverLog, sample_seconds }
