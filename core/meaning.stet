@@ -108,6 +108,8 @@ proof fn log_follows_samples(
   if log.readings.last_where(reading => 0 <= second - Int(reading.at) < 10) is some(reading) {
     latest = Sample { home, at: reading.at, channel: reading.channel }
     prove ledger.is_latest(latest, home, second)
+
+    // Only one sample is the latest, so the home was tuned to no other channel.
     prove every other: Sample { other == latest or not ledger.is_latest(other, home, second) }
   }
 }
